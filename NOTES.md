@@ -1,0 +1,17 @@
+# Notes
+
+## Open questions
+- **Which "expected turnover" is meant?** It could be the share of members who move when the assignments follow the old weights, or the number of moves to expect from the very assignments that were given. A redraw returns the first, and `Plan.expected_moves` gives the second.
+- **What about a member on an option that had no old weight?** The old weights can't have put them there. If the option has a new weight, its share grew, so they stay. If it has none, "level" says stay and "removed" says leave, so the call is refused.
+- **How large can weights be?** The spec gives no limit. Each set's total has to fit in an Int (2^63 - 1), and a larger one is refused.
+
+## What must always hold
+1. If my assignments followed the old weights, they follow the new weights exactly.
+2. Nobody leaves an option whose share stayed level or grew. So scaling all weights by the same factor moves nobody.
+3. Everybody leaves an option that was removed, and nobody is sent to one.
+4. No plan could move fewer people, and the turnover that I'm told is exact.
+5. Preferring nearby destinations never moves more people, and no plan that moves as few has a shorter expected distance.
+6. The list of moves is exactly the difference between the old assignments and the new ones.
+
+## Other rules
+- A weight of 0 means the same as leaving the option out.
