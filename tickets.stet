@@ -1,0 +1,52 @@
+// Turns random bits into a ticket, which is a number below some count. Every ticket is exactly as
+// likely as every other.
+
+// A count is at most the product of two Ints, so it's below 2^126.
+pub const max_count: i128 = 0x4000_0000_0000_0000_0000_0000_0000_0000
+pub type Count = i128 where 0 <= it <= max_count
+
+const word_span: i128 = 0x1_0000_0000_0000_0000
+
+// Random bits are rejected less than half the time, so they're rejected this many times in a row
+// with a chance below 2^-128. Giving up favors no ticket, and saves a stuck source from a hang.
+const max_tries = 128
+
+// The source of bits looks stuck, as one that only returns ones is.
+pub data StuckBits {}
+
+pub StuckBits is Shown {
+  fn text(self) -> Text {
+    "the bits don't look random: {max_tries} draws in a row were unusable"
+  }
+}
+
+// Each try takes one word from next_bits, or two if the count is above 2^64.
+pub fn draw<E>(count: Count, next_bits: fn() -> u64 fails E) -> Count {
+  require count >= 1
+
+  claim if succeeds { result < count }
+
+  is_wide = count > word_span
+  span = if is_wide { max_count } else { word_span }
+  for _ in 0..max_tries {
+    var value = i128(next_bits())
+    if is_wide { value += i128(next_bits() >> 2) * word_span }
+    if ticket_for(value, span, count) is some(ticket) { return ticket }
+  }
+
+  fail StuckBits {}
+}
+
+// Deals the values below span out to the tickets in rounds. A last round that's incomplete would
+// favor the low tickets, so its values get none.
+fn ticket_for(value: Count, span: Count, count: Count) -> Count? {
+  require value < span, 1 <= count <= span
+
+  // Each ticket has one value in each of the span / count rounds, and no others.
+  claim (result is not none) == (value / count < span / count)
+  claim if result is some(ticket) { ticket < count and value == value / count * count + ticket }
+
+  ticket = value % count
+  round_start = value - ticket
+  if round_start <= span - count { ticket } else { none }
+}
