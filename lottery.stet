@@ -6,8 +6,10 @@ import ./tickets { Count, max_count }
 // The tickets from start up to, but not including, end.
 pub data Block { outcome: Size, start: Count, end: Count } where start < end
 
-pub type Lottery { pub readonly blocks: List<Block> = [], pub readonly ticket_count: Count = 0 }
+pub type Lottery { pub readonly blocks: List<Block>, pub readonly ticket_count: Count }
   claim are_contiguous(@blocks) and @ticket_count == end_of(@blocks)
+
+pub fn Lottery.new() -> Lottery { Lottery { blocks: [], ticket_count: 0 } }
 
 // Gives the next tickets to an outcome.
 pub fn Lottery.add(edit self, outcome: Size, amount: Count) {

@@ -1,0 +1,76 @@
+// A coupling gives each option a lottery, which says where a member on that option goes next.
+
+import ./lottery { Lottery }
+import ./transport { Share, Transfer, received, sent, settles }
+
+// Each option keeps all the tickets that it can, and the transfers say where the rest go.
+pub fn build(shares: [Share], transfers: [Transfer]) -> List<Lottery> {
+  proved require settles(transfers, shares)
+
+  claim is_coupling(result, shares) and is_maximal(result, shares)
+
+  var lotteries = List<Lottery>()
+  for option, share in shares {
+    invariant lotteries.size == option
+    invariant every i, lottery in lotteries {
+      lottery.ticket_count == kept(shares[i]) and every j: Int {
+        lottery.tickets_for(j) == if j == i { kept(shares[i]) } else { 0 }
+      }
+    }
+
+    invariant every j, each in shares {
+      arrivals(lotteries, j) == if j < option { kept(each) } else { 0 }
+    }
+
+    var lottery = Lottery.new()
+    lottery.add(option, min(share.before, share.after))
+    lotteries.push(lottery)
+  }
+
+  for at, transfer in transfers {
+    invariant lotteries.size == shares.size and is_maximal(lotteries, shares)
+    invariant every i, share in shares {
+      lotteries[i].ticket_count == kept(share) + sent(transfers[..at], i)
+    }
+
+    invariant every i, share in shares {
+      arrivals(lotteries, i) == kept(share) + received(transfers[..at], i)
+    }
+
+    lotteries[transfer.from].add(transfer.to, transfer.amount)
+  }
+
+  lotteries
+}
+
+// Members who were spread by the old shares end up spread by the new ones.
+pub spec fn is_coupling(lotteries: [Lottery], shares: [Share]) -> Bool {
+  lotteries.size == shares.size and every i, share in shares {
+    lotteries[i].ticket_count == share.before and arrivals(lotteries, i) == share.after
+  }
+}
+
+// Every option keeps all that it can, and members only go from one that shrank to one that grew.
+pub spec fn is_maximal(lotteries: [Lottery], shares: [Share]) -> Bool {
+  lotteries.size == shares.size and every i, share in shares {
+    lotteries[i].tickets_for(i) == kept(share) and every j: Int {
+      if j != i and lotteries[i].tickets_for(j) > 0 {
+        share.after < share.before and 0 <= j < shares.size and shares[j].after > shares[j].before
+      }
+    }
+  }
+}
+
+// No other coupling keeps more members on any option than a maximal one does.
+pub proof fn nothing_keeps_more(best: [Lottery], other: [Lottery], shares: [Share], option: Int) {
+  require is_maximal(best, shares), is_coupling(other, shares), 0 <= option < shares.size
+
+  claim other[option].tickets_for(option) <= best[option].tickets_for(option)
+}
+
+spec fn kept(share: Share) -> Int { min(share.before, share.after) }
+
+// How many tickets lead to an option, in all the lotteries together.
+pub spec fn arrivals(lotteries: [Lottery], option: Int) -> Int {
+  lotteries.sum(lottery => lottery.tickets_for(option))
+}
