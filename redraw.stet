@@ -3,9 +3,11 @@
 
 pub module
 
+import ./fraction
 import ./weights
 
 pub type Weights<Option: Key + Copy + Owned> = weights.Weights<Option>
 pub type Weight = weights.Weight
 pub type Total = weights.Total
 pub type WeightsError = weights.WeightsError
+pub type Fraction = fraction.Fraction
