@@ -4,10 +4,14 @@
 pub module
 
 import ./fraction
+import ./plan
 import ./weights
 
 pub type Weights<Option: Key + Copy + Owned> = weights.Weights<Option>
 pub type Weight = weights.Weight
 pub type Total = weights.Total
 pub type WeightsError = weights.WeightsError
+
+pub type Plan<Option: Key + Copy + Owned> = plan.Plan<Option>
+pub type Route<Option: Key + Copy + Owned> = plan.Route<Option>
 pub type Fraction = fraction.Fraction

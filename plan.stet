@@ -1,0 +1,121 @@
+// A plan says, for each option, how likely a member on it is to stay, and where they go otherwise.
+
+import ./coupling { is_coupling, is_maximal }
+import ./fraction { Fraction }
+import ./lottery { Lottery }
+import ./tickets { Count }
+import ./transport { Share, has_equal_totals }
+import ./weights { Weights }
+
+// An option's position in `shares` is its number in the lotteries.
+pub type Plan<Option: Key + Copy + Owned> {
+  shares: Map<Option, Share>,
+  lotteries: List<Lottery>,
+  ticket_count: Count,
+} where ticket_count >= 1
+  claim is_coupling(@lotteries, @shares.values()) and is_maximal(@lotteries, @shares.values())
+
+// Probability that flows from one option to another. `share` is the part of all members that is
+// expected to go this way, and `chance` is how likely one member on `from` is to.
+pub data Route<Option: Key + Copy + Owned> {
+  from: Option,
+  to: Option,
+  share: Fraction,
+  chance: Fraction,
+}
+
+// Returns a plan that moves as few members as any can. The options that shrank fill the ones that
+// grew in the order that they were listed.
+pub fn Plan.new(before: Weights<Option>, after: Weights<Option>) -> Plan<Option> {
+  claim result.is_between(before, after)
+
+  shares = common_shares(before, after)
+  numbered = shares.values()
+  lotteries = coupling.build(numbered, transport.in_order(numbered))
+  Plan { shares, lotteries, ticket_count: i128(before.total) * after.total }
+}
+
+// Returns the share of members that's expected to move, if they follow the old weights. This is the
+// total variation distance between the two sets of weights.
+pub fn Plan.turnover(self) -> Fraction {
+  var moving: i128 = 0
+  for _, share in @shares { moving += share.surplus() }
+  Fraction(moving, @ticket_count)
+}
+
+// Lists every way that a member can move. Staying isn't listed.
+pub fn Plan.routes(self) -> List<Route<Option>> {
+  var routes = List<Route<Option>>()
+  for from, lottery in @lotteries {
+    for block in lottery.blocks {
+      if block.outcome == from { continue }
+      amount = block.end - block.start
+      routes.push(Route {
+        from: @shares.key_at(from),
+        to: @shares.key_at(block.outcome),
+        share: Fraction(amount, @ticket_count),
+        chance: Fraction(amount, lottery.ticket_count),
+      })
+    }
+  }
+
+  routes
+}
+
+// Multiplying each set of weights by the other's total gives both the same total, with no rounding.
+fn common_shares<Option: Key + Copy + Owned>(
+  before: Weights<Option>,
+  after: Weights<Option>,
+) -> Map<Option, Share> {
+  claim has_equal_totals(result.values())
+  claim are_shares_of(result, before, after)
+
+  var shares = Map<Option, Share>()
+  for option, weight in before.by_option {
+    invariant shares.values().sum(share => share.before - share.after)
+      == (before.total - _rest.entry_list().sum(entry => entry.value)) * after.total
+    invariant every each: Option {
+      shares.has(each) == (before.by_option.has(each) and not _rest.has(each))
+    }
+
+    invariant every each, share in shares {
+      share.before == before.weight(each) * after.total and share.after == 0
+    }
+
+    shares[option] = Share { before: i128(weight) * after.total, after: 0 }
+  }
+
+  for option, weight in after.by_option {
+    invariant shares.values().sum(share => share.before - share.after)
+      == _rest.entry_list().sum(entry => entry.value) * before.total
+    invariant every each: Option {
+      share_of(shares, each).before == before.weight(each) * after.total
+        and share_of(shares, each).after
+          == if _rest.has(each) { 0 } else { after.weight(each) * before.total }
+    }
+
+    shares.get_or_insert(option, Share { before: 0, after: 0 }).after = i128(weight) * before.total
+  }
+
+  shares
+}
+
+// The plan leads from these old weights to these new ones.
+pub spec fn Plan.is_between(self, before: Weights<Option>, after: Weights<Option>) -> Bool {
+  @ticket_count == before.total * after.total and are_shares_of(@shares, before, after)
+}
+
+spec fn are_shares_of<Option: Key + Copy + Owned>(
+  shares: Map<Option, Share>,
+  before: Weights<Option>,
+  after: Weights<Option>,
+) -> Bool {
+  every option: Option {
+    share_of(shares, option).before == before.weight(option) * after.total
+      and share_of(shares, option).after == after.weight(option) * before.total
+  }
+}
+
+spec fn share_of<Option: Key + Copy + Owned>(shares: Map<Option, Share>, option: Option) -> Share {
+  shares.get(option) else Share { before: 0, after: 0 }
+}
