@@ -1,5 +1,7 @@
 // A plan says, for each option, how likely a member on it is to stay, and where they go otherwise.
 
+part moves
+
 import ./coupling { is_coupling, is_maximal }
 import ./fraction { Fraction }
 import ./lottery { Lottery }

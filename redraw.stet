@@ -5,6 +5,7 @@ pub module
 
 import ./fraction
 import ./plan
+import ./tickets
 import ./weights
 
 pub type Weights<Option: Key + Copy + Owned> = weights.Weights<Option>
@@ -15,3 +16,8 @@ pub type WeightsError = weights.WeightsError
 pub type Plan<Option: Key + Copy + Owned> = plan.Plan<Option>
 pub type Route<Option: Key + Copy + Owned> = plan.Route<Option>
 pub type Fraction = fraction.Fraction
+
+pub type Redrawn<Option: Key + Copy + Owned> = plan.Redrawn<Option>
+pub type Move<Option: Key + Copy + Owned> = plan.Move<Option>
+pub type UnknownOption = plan.UnknownOption
+pub type StuckBits = tickets.StuckBits

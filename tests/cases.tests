@@ -1,6 +1,6 @@
 // Inputs that the tests share. Options are numbers, and few, so that the two sides often overlap.
 
-import redraw { Plan, Weights }
+import redraw { Fraction, Plan, Weights }
 
 pub type Option = Int where 0 <= it <= 5
 pub type Small = Int where 0 <= it <= 6
@@ -23,4 +23,28 @@ pub fn numbered(weights: [Int]) -> Weights<Int> {
 
 pub fn route_lines(plan: Plan<Int>) -> List<Text> {
   plan.routes().map(route => "{route.from}>{route.to} {route.share} {route.chance}")
+}
+
+// Puts `weight * after.total` members on each option, and gives them consecutive words as their
+// bits, so that every ticket is drawn once. The counts then have to come out exactly.
+pub fn expect_exact(plan: Plan<Int>, before: Weights<Int>, after: Weights<Int>) {
+  var members = List<Int>(), word: u64 = 0
+  for option, weight in before.by_option { members.grow_by(weight * after.total, option) }
+  result = plan.redraw(members, () => replace(edit word, word + 1))
+
+  var fewest_moves = 0
+  for option in before.by_option.keys()
+      + after.by_option.keys().filter(key => not before.by_option.has(key)) {
+    wanted = after.weight(option) * before.total
+    expect result.assignments.count(to => to == option) == wanted
+    fewest_moves += max(before.weight(option) * after.total - wanted, 0)
+  }
+
+  expect result.moves.size == fewest_moves
+  expect result.turnover == Fraction(fewest_moves, members.size)
+  for route in plan.routes() {
+    taken = result.moves.count(move => move.from == route.from and move.to == route.to)
+    expect route.share == Fraction(taken, members.size)
+    expect route.chance == Fraction(taken, members.count(from => from == route.from))
+  }
 }

@@ -1,0 +1,126 @@
+// Applies a plan to the members' assignments.
+
+part of plan
+
+import ./tickets { StuckBits }
+
+// A member is known by their position in the list of assignments.
+pub data Move<Option: Key + Copy + Owned> { member: Size, from: Option, to: Option }
+
+// `moves` lists the members whose assignment changed, in order. `turnover` is the plan's: the share
+// of members that was expected to move, and not the share that did.
+pub data Redrawn<Option: Key + Copy + Owned> {
+  assignments: List<Option>,
+  moves: List<Move<Option>>,
+  turnover: Fraction,
+}
+
+// A member is on an option that has no weight on either side, so the plan says nothing about them.
+pub data UnknownOption { member: Size }
+
+pub UnknownOption is Shown {
+  fn text(self) -> Text {
+    "member {@member} is on an option with no old weight and no new weight"
+  }
+}
+
+// Draws each member's next option, independently of the others.
+//
+// next_bits has to return 64 fresh random bits on each call. Bits that made these assignments
+// aren't fresh, so don't use a seed twice. It's only called for members whose next option is in
+// doubt, and in their order, so a long list can be redrawn in batches with the same result.
+pub fn Plan.redraw<Option: Key + Copy + Owned, E>(
+  self,
+  assignments: [Option],
+  next_bits: fn() -> u64 fails E,
+) -> Redrawn<Option> fails E | UnknownOption | StuckBits {
+  claim if succeeds {
+    result.assignments.size == assignments.size
+      and (every member, from in assignments { @allows(from, result.assignments[member]) })
+      and are_differences(result.moves, assignments, result.assignments)
+  }
+
+  claim if fails UnknownOption(_) {
+    any option in assignments { not @knows(option) }
+  }
+
+  var next = List<Option>(), moves = List<Move<Option>>()
+  for member, current in assignments {
+    invariant next.size == member and are_differences(moves, assignments[..member], next)
+    invariant every i, to in next { @allows(assignments[i], to) }
+
+    from = @number_of(current) else fail UnknownOption { member }
+    to = @draw_destination(from, () => next_bits())
+    next.push(@shares.key_at(to))
+    if to != from {
+      moves.push(Move { member, from: current, to: @shares.key_at(to) })
+    }
+  }
+
+  Redrawn { assignments: next, moves, turnover: @turnover() }
+}
+
+fn Plan.number_of(self, option: Option) -> Size? {
+  claim (result is not none) == @knows(option)
+  claim if result is some(number) { number < @shares.size and @shares.key_at(number) == option }
+
+  number = try @shares.position(option)
+  share = @shares.value_at(number)
+  if share.before > 0 or share.after > 0 { number } else { none }
+}
+
+fn Plan.draw_destination<Option: Key + Copy + Owned, E>(
+  self,
+  from: Size,
+  next_bits: fn() -> u64 fails E,
+) -> Size {
+  require from < @shares.size
+
+  claim if succeeds {
+    result < @shares.size
+      and if @lotteries[from].ticket_count == 0 {
+        result == from
+      } else {
+        @lotteries[from].tickets_for(result) > 0
+      }
+  }
+
+  lottery = @lotteries[from]
+
+  // The old weights put nobody on a new option, but anyone who's there already can stay.
+  if lottery.ticket_count == 0 { return from }
+  lottery.sure_outcome() else lottery.outcome(tickets.draw(lottery.ticket_count, () => next_bits()))
+}
+
+// The option has a weight on at least one side.
+pub spec fn Plan.knows(self, option: Option) -> Bool {
+  share_of(@shares, option).before > 0 or share_of(@shares, option).after > 0
+}
+
+// A member ends on an option that has a new weight, and only moves from one that shrank to one that
+// grew.
+pub spec fn Plan.allows(self, from: Option, to: Option) -> Bool {
+  source = share_of(@shares, from)
+  target = share_of(@shares, to)
+  target.after > 0
+    and (from == to or (source.after < source.before and target.after > target.before))
+}
+
+// The moves list each member whose option differs between the two lists, once and in order.
+pub spec fn are_differences<Option: Key + Copy + Owned>(
+  moves: [Move<Option>],
+  before: [Option],
+  after: [Option],
+) -> Bool {
+  before.size == after.size
+    and (every move in moves {
+      move.member < before.size
+        and move.from == before[move.member]
+        and move.to == after[move.member]
+        and move.from != move.to
+    })
+    and (every i in 1..moves.size { moves[i - 1].member < moves[i].member })
+    and every member in 0..before.size {
+      before[member] == after[member] or any move in moves { move.member == member }
+    }
+}
