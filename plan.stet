@@ -5,6 +5,7 @@ part moves
 import ./coupling { is_coupling, is_maximal }
 import ./fraction { Fraction }
 import ./lottery { Lottery }
+import ./nearby
 import ./tickets { Count }
 import ./transport { Share, has_equal_totals }
 import ./weights { Weights }
@@ -34,6 +35,26 @@ pub fn Plan.new(before: Weights<Option>, after: Weights<Option>) -> Plan<Option>
   shares = common_shares(before, after)
   numbered = shares.values()
   lotteries = coupling.build(numbered, transport.in_order(numbered))
+  Plan { shares, lotteries, ticket_count: i128(before.total) * after.total }
+}
+
+// Returns a plan that moves just as few members as `Plan.new` does, and has the least expected
+// distance of all the plans that do.
+//
+// `distance(from, to)` can be any cost, even a negative or a one-way one. It's called once for each
+// pair of an option that shrank and one that grew, and each answer takes 8 bytes while this runs.
+pub fn Plan.nearby<Option: Key + Copy + Owned, E>(
+  before: Weights<Option>,
+  after: Weights<Option>,
+  distance: fn(Option, Option) -> Int fails E,
+) -> Plan<Option> fails E {
+  claim if succeeds { result.is_between(before, after) }
+
+  shares = common_shares(before, after)
+  numbered = shares.values()
+  transfers =
+    nearby.transfers(numbered, (from, to) => distance(shares.key_at(from), shares.key_at(to)))
+  lotteries = coupling.build(numbered, transfers)
   Plan { shares, lotteries, ticket_count: i128(before.total) * after.total }
 }
 

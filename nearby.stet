@@ -1,0 +1,54 @@
+// Carries probability over the shortest total distance.
+
+import ./simplex
+import ./transport { Share, Transfer, is_downhill, received, sent, settles }
+
+// Asks for the distance once for each pair of an option that shrank and one that grew.
+pub fn transfers<E>(shares: [Share], distance: fn(Size, Size) -> Int fails E) -> List<Transfer> {
+  claim if succeeds { settles(result, shares) }
+
+  var shrunk = List<Size>(), grown = List<Size>()
+  for option, share in shares {
+    if share.after < share.before { shrunk.push(option) }
+    if share.after > share.before { grown.push(option) }
+  }
+
+  var costs = List<Int>()
+  for from in shrunk {
+    for to in grown { costs.push(distance(from, to)) }
+  }
+
+  supplies = shrunk.map(option => shares[option].surplus())
+  demands = grown.map(option => shares[option].shortfall())
+  found = simplex.cheapest(supplies, demands, costs)
+    .map(cell => Transfer { from: shrunk[cell.from], to: grown[cell.to], amount: cell.amount })
+
+  // The solver isn't proved, so this keeps a bug in it from ever skewing the odds.
+  if not is_settlement(found, shares) { panic("the nearest transfers don't add up") }
+  found
+}
+
+fn is_settlement(proposed: [Transfer], shares: [Share]) -> Bool {
+  claim if result { settles(proposed, shares) }
+
+  var unsent = shares.map(share => share.surplus()), unmet = shares.map(share => share.shortfall())
+  for at, transfer in proposed {
+    invariant unsent.size == shares.size and unmet.size == shares.size
+    invariant every earlier in proposed[..at] { is_downhill(earlier, shares) }
+    invariant every i, share in shares {
+      0 <= unsent[i] <= share.surplus() and unsent[i] == share.surplus() - sent(proposed[..at], i)
+    }
+
+    invariant every i, share in shares {
+      0 <= unmet[i] <= share.shortfall()
+        and unmet[i] == share.shortfall() - received(proposed[..at], i)
+    }
+
+    if transfer.from >= shares.size or transfer.to >= shares.size { return false }
+    if not (0 < transfer.amount <= min(unsent[transfer.from], unmet[transfer.to])) { return false }
+    unsent[transfer.from] -= transfer.amount
+    unmet[transfer.to] -= transfer.amount
+  }
+
+  unsent.all(left => left == 0) and unmet.all(left => left == 0)
+}
