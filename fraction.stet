@@ -23,10 +23,31 @@ pub fn Fraction.new(numerator: i128, denominator: i128) -> Fraction {
   Fraction { numerator: divided(top, common), denominator: divided(bottom, common) }
 }
 
-// Returns the nearest float.
+// Any factor that cancels has to divide both denominators. Looking only there keeps it cheap to add
+// a small fraction to a very long one (Knuth, volume 2, section 4.5.1).
+pub fn Fraction.plus(self, other: Fraction) -> Fraction {
+  common = @denominator.gcd(other.denominator)
+  own_part = divided(@denominator, common)
+  sum = @numerator.mul(divided(other.denominator, common)).add(other.numerator.mul(own_part))
+  canceled = sum.gcd(common)
+  Fraction {
+    numerator: divided(sum, canceled),
+    denominator: own_part.mul(divided(other.denominator, canceled)),
+  }
+}
+
+pub fn Fraction.times(self, count: Size) -> Fraction {
+  factor = Nat.from_u64(u64(count))
+  common = factor.gcd(@denominator)
+  Fraction {
+    numerator: @numerator.mul(divided(factor, common)),
+    denominator: divided(@denominator, common),
+  }
+}
+
+// Returns the nearest float, which is infinite if the fraction is too large for any other.
 pub fn Fraction.to_float(self) -> F64 {
-  @numerator.to_integer().divide_to_float(@denominator.to_integer())
-    else panic("a fraction is too large for a float")
+  @numerator.to_integer().divide_to_float(@denominator.to_integer()) else F64.infinity()
 }
 
 fn divided(number: Nat, factor: Nat) -> Nat {

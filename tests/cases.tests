@@ -41,6 +41,7 @@ pub fn expect_exact(plan: Plan<Int>, before: Weights<Int>, after: Weights<Int>) 
   }
 
   expect result.moves.size == fewest_moves
+  expect plan.expected_moves(members) == Fraction(fewest_moves, 1)
   expect result.turnover == Fraction(fewest_moves, members.size)
   for route in plan.routes() {
     taken = result.moves.count(move => move.from == route.from and move.to == route.to)

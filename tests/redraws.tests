@@ -92,3 +92,11 @@ test "bits that run out or get stuck fail the redraw" {
   expect plan.redraw([0, 0], () => script.next()) fails OutOfBits {}
   expect plan.redraw([0], () => 0xffff_ffff_ffff_ffff) fails StuckBits {}
 }
+
+test "the expected moves add up each member's own chance of leaving" {
+  // The chances of leaving are 1/2, 1/3, 1 and 0, and option 4 is new.
+  plan = Plan(numbered([2, 3, 1, 1]), numbered([1, 2, 0, 3, 1]))
+  expect plan.expected_moves([0, 1, 1, 2, 3, 4]) == Fraction(13, 6)
+  expect plan.expected_moves([]) == Fraction(0, 1)
+  expect plan.expected_moves([0, 7]) fails UnknownOption { member: 1 }
+}
