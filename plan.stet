@@ -2,7 +2,7 @@
 
 part moves
 
-import ./coupling { is_coupling, is_maximal }
+import ./coupling { arrivals, is_coupling, is_maximal }
 import ./fraction { Fraction }
 import ./lottery { Lottery }
 import ./nearby
@@ -16,6 +16,7 @@ pub type Plan<Option: Key + Copy + Owned> {
   lotteries: List<Lottery>,
   ticket_count: Count,
 } where ticket_count >= 1
+  claim @ticket_count == @shares.values().sum(share => share.before)
   claim is_coupling(@lotteries, @shares.values()) and is_maximal(@lotteries, @shares.values())
 
 // Probability that flows from one option to another. `share` is the part of all members that is
@@ -31,6 +32,8 @@ pub data Route<Option: Key + Copy + Owned> {
 // grew in the order that they were listed.
 pub fn Plan.new(before: Weights<Option>, after: Weights<Option>) -> Plan<Option> {
   claim result.is_between(before, after)
+  claim never panics
+  claim terminates
 
   shares = common_shares(before, after)
   numbered = shares.values()
@@ -60,10 +63,23 @@ pub fn Plan.nearby<Option: Key + Copy + Owned, E>(
 
 // Returns the share of members that's expected to move, if they follow the old weights. This is the
 // total variation distance between the two sets of weights.
-pub fn Plan.turnover(self) -> Fraction {
-  var moving: i128 = 0
-  for _, share in @shares { moving += share.surplus() }
-  Fraction(moving, @ticket_count)
+pub fn Plan.turnover(self) -> Fraction { Fraction(@moving_tickets(), @ticket_count) }
+
+fn Plan.moving_tickets(self) -> Count {
+  // These are all the tickets, but for those that leave a member where they are.
+  claim result
+    == @ticket_count - range_list(0, @lotteries.size).sum(i => @lotteries[i].tickets_for(i))
+
+  var moving: Count = 0
+  for number in 0..@shares.size {
+    invariant moving
+      == @shares.values()[..number].sum(share => share.before)
+        - range_list(0, number).sum(i => @lotteries[i].tickets_for(i))
+
+    moving += @shares.value_at(number).surplus()
+  }
+
+  moving
 }
 
 // Lists every way that a member can move. Staying isn't listed.
@@ -91,12 +107,16 @@ fn common_shares<Option: Key + Copy + Owned>(
   after: Weights<Option>,
 ) -> Map<Option, Share> {
   claim has_equal_totals(result.values())
+  claim result.values().sum(share => share.before) == before.total * after.total
   claim are_shares_of(result, before, after)
 
   var shares = Map<Option, Share>()
   for option, weight in before.by_option {
     invariant shares.values().sum(share => share.before - share.after)
       == (before.total - _rest.entry_list().sum(entry => entry.value)) * after.total
+
+    invariant shares.values().sum(share => share.before)
+      == shares.values().sum(share => share.before - share.after)
     invariant every each: Option {
       shares.has(each) == (before.by_option.has(each) and not _rest.has(each))
     }
@@ -109,6 +129,7 @@ fn common_shares<Option: Key + Copy + Owned>(
   }
 
   for option, weight in after.by_option {
+    invariant shares.values().sum(share => share.before) == before.total * after.total
     invariant shares.values().sum(share => share.before - share.after)
       == _rest.entry_list().sum(entry => entry.value) * before.total
     invariant every each: Option {
@@ -126,6 +147,20 @@ fn common_shares<Option: Key + Copy + Owned>(
 // The plan leads from these old weights to these new ones.
 pub spec fn Plan.is_between(self, before: Weights<Option>, after: Weights<Option>) -> Bool {
   @ticket_count == before.total * after.total and are_shares_of(@shares, before, after)
+}
+
+// How many of the plan's tickets start on an option, and how many end on it.
+pub spec fn Plan.tickets_from(self, option: Option) -> Int {
+  if @shares.position(option) is some(number) { @lotteries[number].ticket_count } else { 0 }
+}
+
+pub spec fn Plan.tickets_to(self, option: Option) -> Int {
+  if @shares.position(option) is some(number) { arrivals(@lotteries, number) } else { 0 }
+}
+
+// How many start and end on it.
+pub spec fn Plan.tickets_staying(self, option: Option) -> Int {
+  if @shares.position(option) is some(number) { @lotteries[number].tickets_for(number) } else { 0 }
 }
 
 spec fn are_shares_of<Option: Key + Copy + Owned>(

@@ -24,7 +24,9 @@ pub StuckBits is Shown {
 pub fn draw<E>(count: Count, next_bits: fn() -> u64 fails E) -> Count {
   require count >= 1
 
-  claim if succeeds { result < count }
+  claim if succeeds {
+    result < count and ticket_for(_, _, count) returned some(result)
+  }
 
   is_wide = count > word_span
   span = if is_wide { max_count } else { word_span }

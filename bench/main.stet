@@ -1,0 +1,53 @@
+// Times the package on large inputs.
+
+import random
+import redraw { Plan, Weights }
+
+// Gives the options from `first` on random weights of up to 40 bits.
+fn random_weights(first: Int, count: Size, edit rng: random.Rng) -> Weights<Int> {
+  Weights<Int>.new(List.filled_by(count, i => (first + i, rng.between(1, 1 << 40))))
+}
+
+fn time_redraw(options: Size, members: Size, edit rng: random.Rng) {
+  before = random_weights(0, options, edit rng)
+  after = random_weights(options / 10, options, edit rng)
+  assignments = List.filled_by(members, _ => rng.below(options))
+
+  start = Clock.monotonic()
+  plan = Plan(before, after)
+  planned = Clock.monotonic()
+  result = plan.redraw(assignments, () => rng.next())
+  Console.print("{options} options: planned in {planned - start}")
+  Console.print("  {result.moves.size} of {members} members moved in {Clock.monotonic() - planned}")
+}
+
+fn time_expected_moves(options: Size, edit rng: random.Rng) {
+  plan = Plan(random_weights(0, options, edit rng), random_weights(0, options, edit rng))
+  start = Clock.monotonic()
+  expected = plan.expected_moves(List.filled_by(options, i => i)).to_float().to_fixed(1)
+  Console.print("{options} options: {expected} moves expected, in {Clock.monotonic() - start}")
+}
+
+// The options are random points on a square.
+fn time_nearby(removed: Size, added: Size, edit rng: random.Rng) {
+  points = List.filled_by(removed + added, _ => (rng.below(10_000), rng.below(10_000)))
+  before = random_weights(0, removed, edit rng)
+  after = random_weights(removed, added, edit rng)
+
+  start = Clock.monotonic()
+  plan = Plan.nearby(before, after, (from, to) => {
+    (points[from].0 - points[to].0).abs() + (points[from].1 - points[to].1).abs()
+  })
+
+  elapsed = Clock.monotonic() - start
+  Console.print("{removed} options to {added} nearby: {plan.routes().size} routes in {elapsed}")
+}
+
+fn main() {
+  var rng = random.new(1)
+  for options in [100, 1_000_000] { time_redraw(options, 10_000_000, edit rng) }
+  for options in [1000, 10_000] { time_expected_moves(options, edit rng) }
+  for (removed, added) in [(1000, 1000), (3000, 3000), (1, 100_000), (5, 100_000), (100_000, 5)] {
+    time_nearby(removed, added, edit rng)
+  }
+}

@@ -1,0 +1,74 @@
+// The package's promises, in terms of the weights that its user passes in. This file is only here
+// for its proofs, and users can't import it.
+
+import random
+import ./plan { Plan, Redrawn, are_differences }
+import ./weights { Weights }
+
+// Out of `before.total * after.total` equally likely tickets, each option starts with exactly its
+// old share, ends with exactly its new share, and keeps the smaller of the two.
+pub proof fn odds_follow_the_weights(
+  plan: Plan<Int>,
+  before: Weights<Int>,
+  after: Weights<Int>,
+  option: Int,
+) {
+  require plan.is_between(before, after)
+
+  spec old_share = before.weight(option) * after.total
+  spec new_share = after.weight(option) * before.total
+
+  claim plan.tickets_from(option) == old_share and plan.tickets_to(option) == new_share
+  claim plan.tickets_staying(option) == min(old_share, new_share)
+}
+
+// Plans and redraws as a user would, by distance or not.
+pub fn plan_and_redraw(
+  before: Weights<Int>,
+  after: Weights<Int>,
+  distances: Map<(Int, Int), Int>?,
+  assignments: [Int],
+  edit rng: random.Rng,
+) -> Redrawn<Int> {
+  // Nobody leaves an option whose share stayed level or grew.
+  claim if succeeds {
+    every member, option in assignments {
+      if after.weight(option) * before.total >= before.weight(option) * after.total {
+        result.assignments[member] == option
+      }
+    }
+  }
+
+  // Everybody leaves an option that was removed, and nobody is sent to one.
+  claim if succeeds {
+    every option in result.assignments { after.weight(option) > 0 }
+  }
+
+  // Scaling all the weights by one factor, here `after.total / before.total`, moves nobody.
+  claim if succeeds
+      and (every option: Int {
+        after.weight(option) * before.total == before.weight(option) * after.total
+      }) {
+    result.moves.size == 0
+  }
+
+  claim if succeeds {
+    are_differences(result.moves, assignments, result.assignments)
+  }
+
+  // A member is only refused for being on an option that neither side has.
+  claim if fails plan.UnknownOption(_) {
+    any option in assignments { before.weight(option) == 0 and after.weight(option) == 0 }
+  }
+
+  chosen = if distances is some(table) {
+    Plan.nearby(before, after, (from, to) => table[(from, to)])
+  } else {
+    Plan.new(before, after)
+  }
+
+  chosen.redraw(assignments, () => rng.next())
+}
+
+// A generic function's claims are only proved if something calls it.
+pub fn weigh(pairs: [(Int, Int)]) -> Weights<Int> { Weights<Int>.new(pairs) }
