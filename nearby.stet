@@ -13,14 +13,10 @@ pub fn transfers<E>(shares: [Share], distance: fn(Size, Size) -> Int fails E) ->
     if share.after > share.before { grown.push(option) }
   }
 
-  var costs = List<Int>()
-  for from in shrunk {
-    for to in grown { costs.push(distance(from, to)) }
-  }
-
   supplies = shrunk.map(option => shares[option].surplus())
   demands = grown.map(option => shares[option].shortfall())
-  found = simplex.cheapest(supplies, demands, costs)
+  found = simplex
+    .cheapest(supplies, demands, (from, to) => distance(shrunk[from], grown[to]))
     .map(cell => Transfer { from: shrunk[cell.from], to: grown[cell.to], amount: cell.amount })
 
   // The solver isn't proved, so this keeps a bug in it from ever skewing the odds.

@@ -16,7 +16,7 @@ pub type Plan<Option: Key + Copy + Owned> {
   lotteries: List<Lottery>,
   ticket_count: Count,
 } where ticket_count >= 1
-  claim @ticket_count == @shares.values().sum(share => share.before)
+  claim @ticket_count == old_tickets(@shares)
   claim is_coupling(@lotteries, @shares.values()) and is_maximal(@lotteries, @shares.values())
 
 // Probability that flows from one option to another. `share` is the part of all members that is
@@ -107,16 +107,14 @@ fn common_shares<Option: Key + Copy + Owned>(
   after: Weights<Option>,
 ) -> Map<Option, Share> {
   claim has_equal_totals(result.values())
-  claim result.values().sum(share => share.before) == before.total * after.total
+  claim old_tickets(result) == before.total * after.total
   claim are_shares_of(result, before, after)
 
   var shares = Map<Option, Share>()
+  spec var old_weight_done = 0
   for option, weight in before.by_option {
-    invariant shares.values().sum(share => share.before - share.after)
-      == (before.total - _rest.entry_list().sum(entry => entry.value)) * after.total
-
-    invariant shares.values().sum(share => share.before)
-      == shares.values().sum(share => share.before - share.after)
+    invariant old_weight_done + _rest.entry_list().sum(entry => entry.value) == before.total
+    invariant old_tickets(shares) == old_weight_done * after.total and new_tickets(shares) == 0
     invariant every each: Option {
       shares.has(each) == (before.by_option.has(each) and not _rest.has(each))
     }
@@ -126,22 +124,36 @@ fn common_shares<Option: Key + Copy + Owned>(
     }
 
     shares[option] = Share { before: i128(weight) * after.total, after: 0 }
+    spec old_weight_done += weight
   }
 
+  spec var new_weight_done = 0
   for option, weight in after.by_option {
-    invariant shares.values().sum(share => share.before) == before.total * after.total
-    invariant shares.values().sum(share => share.before - share.after)
-      == _rest.entry_list().sum(entry => entry.value) * before.total
+    invariant new_weight_done + _rest.entry_list().sum(entry => entry.value) == after.total
+    invariant old_tickets(shares) == before.total * after.total
+    invariant new_tickets(shares) == new_weight_done * before.total
     invariant every each: Option {
       share_of(shares, each).before == before.weight(each) * after.total
         and share_of(shares, each).after
           == if _rest.has(each) { 0 } else { after.weight(each) * before.total }
     }
 
+    prove share_of(shares, option).after == 0
+    spec so_far = new_tickets(shares)
     shares.get_or_insert(option, Share { before: 0, after: 0 }).after = i128(weight) * before.total
+    prove new_tickets(shares) == so_far + weight * before.total
+    spec new_weight_done += weight
   }
 
   shares
+}
+
+spec fn old_tickets<Option: Key + Copy + Owned>(shares: Map<Option, Share>) -> Int {
+  shares.values().sum(share => share.before)
+}
+
+spec fn new_tickets<Option: Key + Copy + Owned>(shares: Map<Option, Share>) -> Int {
+  shares.values().sum(share => share.after)
 }
 
 // The plan leads from these old weights to these new ones.

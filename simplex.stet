@@ -12,21 +12,49 @@ import ./transport { Transfer }
 const root_cost: i128 = 0x8000_0000_0000_0000
 
 // A node holds the arc that joins it to its parent. A source's arc leads up to its parent, and a
-// sink's leads down from it. `slot` is the node's position among its parent's children.
-type Node { parent: Size, flow: Count, depth: Size, slot: Size, children: List<Size> }
+// sink's leads down from it.
+type Node { parent: Size, cost: i128, flow: Count }
 
-// The sources are numbered first, then the sinks, and then the root. Along each arc of the tree,
+// The sources are numbered first, then the root, and then the sinks. Along each arc of the tree,
 // the price rises by that arc's cost.
-type Tree { source_count: Size, nodes: List<Node>, prices: List<i128> }
+//
+// Prices and depths are stored only for the sources and the root, and a sink's follow from its
+// parent's. So a pivot takes time in proportion to the sources, however many sinks there are.
+type Tree { root: Size, nodes: List<Node>, prices: List<i128>, depths: List<Size> }
 
 // An arc outside the tree, and how much the total cost falls for each unit that's sent along it.
-type Shortcut { source: Size, sink: Size, saving: i128 }
+type Shortcut { source: Size, sink: Size, cost: Int, saving: i128 }
 
 // Returns the cheapest way to carry the supplies to the demands. All of those have to be positive,
-// and their totals equal. `costs` has a row for each supply, with a column for each demand, and a
-// transfer's `from` and `to` are such a row and column.
-pub fn cheapest(supplies: [Count], demands: [Count], costs: [Int]) -> List<Transfer> {
-  require costs.size == supplies.size * demands.size
+// and their totals equal. `cost` is called once for each supply's position with each demand's, and
+// a transfer's `from` and `to` are such positions too.
+pub fn cheapest<E>(
+  supplies: [Count],
+  demands: [Count],
+  cost: fn(Size, Size) -> Int fails E,
+) -> List<Transfer> {
+  // The problem is the same in reverse, and is quicker with the smaller side as the sources.
+  var transfers = if supplies.size <= demands.size {
+    solve(supplies, demands, (from, to) => cost(from, to))
+  } else {
+    solve(demands, supplies, (to, from) => cost(from, to))
+      .map(back => Transfer { from: back.to, to: back.from, amount: back.amount })
+  }
+
+  transfers.sort_by(transfer => (transfer.from, transfer.to))
+  transfers
+}
+
+fn solve<E>(
+  supplies: [Count],
+  demands: [Count],
+  cost: fn(Size, Size) -> Int fails E,
+) -> List<Transfer> {
+  var costs = List<Int>()
+  costs.reserve(supplies.size * demands.size)
+  for to in 0..demands.size {
+    for from in 0..supplies.size { costs.push(cost(from, to)) }
+  }
 
   var tree = Tree.new(supplies, demands), cursor: Size = 0
   while tree.find_shortcut(costs, edit cursor) is some(shortcut) { tree.pivot(shortcut) }
@@ -34,46 +62,49 @@ pub fn cheapest(supplies: [Count], demands: [Count], costs: [Int]) -> List<Trans
 }
 
 fn Tree.new(supplies: [Count], demands: [Count]) -> Tree {
-  root = supplies.size + demands.size
-  var nodes = List<Node>()
-  for slot, flow in supplies + demands {
-    nodes.push(Node { parent: root, flow, depth: 1, slot, children: [] })
+  root = supplies.size
+  var nodes = supplies.map(flow => Node { parent: root, cost: 0, flow })
+  nodes.push(Node { parent: root, cost: 0, flow: 0 })
+  for flow in demands { nodes.push(Node { parent: root, cost: root_cost, flow }) }
+
+  var tree = Tree {
+    root,
+    nodes,
+    prices: List.filled(root + 1, i128(0)),
+    depths: List.filled(root + 1, Size(0)),
   }
 
-  nodes.push(Node {
-    parent: root,
-    flow: 0,
-    depth: 0,
-    slot: 0,
-    children: List.filled_by(root, i => i),
-  })
-
-  var prices = List.filled(root + 1, i128(0))
-  prices[supplies.size..root].fill(root_cost)
-  Tree { source_count: supplies.size, nodes, prices }
+  tree.update_sources()
+  tree
 }
 
-fn Tree.root(self) -> Size { @nodes.size - 1 }
-fn Tree.is_source(self, node: Size) -> Bool { node < @source_count }
+fn Tree.is_sink(self, node: Size) -> Bool { node > @root }
 
-// Searches the costs a block at a time, going on from the cursor, and returns the best shortcut in
+fn Tree.price(self, node: Size) -> i128 {
+  if @is_sink(node) { @prices[@nodes[node].parent] + @nodes[node].cost } else { @prices[node] }
+}
+
+fn Tree.depth(self, node: Size) -> Size {
+  if @is_sink(node) { @depths[@nodes[node].parent] + 1 } else { @depths[node] }
+}
+
+// Searches a block of sinks at a time, going on from the cursor, and returns the best shortcut in
 // the first block that has any. If there's none at all, the prices show that the tree is optimal.
+// `costs` has a row for each sink, and the cursor is the number of a row.
 fn Tree.find_shortcut(self, costs: [Int], edit cursor: Size) -> Shortcut? {
-  sink_count = @root() - @source_count
+  sink_count = @nodes.size - @root - 1
   block_size = costs.size.isqrt()
-  var best = Shortcut { source: 0, sink: 0, saving: 0 }, searched = 0
-  while searched < costs.size and (best.saving == 0 or searched < block_size) {
-    source = cursor / sink_count
-    column = cursor % sink_count
-    length = min(block_size, sink_count - column)
-    for i, cost in costs[cursor..cursor + length] {
-      sink = @source_count + column + i
-      saving = @prices[sink] - @prices[source] - cost
-      if saving > best.saving { best = Shortcut { source, sink, saving } }
+  var best = Shortcut { source: 0, sink: 0, cost: 0, saving: 0 }
+  for searched in 0..sink_count {
+    if best.saving > 0 and searched * @root >= block_size { break }
+    sink = @root + 1 + cursor
+    sink_price = @price(sink)
+    for source, cost in costs[cursor * @root..(cursor + 1) * @root] {
+      saving = sink_price - @prices[source] - cost
+      if saving > best.saving { best = Shortcut { source, sink, cost, saving } }
     }
 
-    searched += length
-    cursor = (cursor + length) % costs.size
+    cursor = if cursor + 1 < sink_count { cursor + 1 } else { 0 }
   }
 
   if best.saving > 0 { best } else { none }
@@ -88,19 +119,20 @@ fn Tree.pivot(edit self, shortcut: Shortcut) {
   @send_up(shortcut.source, apex, -amount)
   @send_up(shortcut.sink, apex, amount)
 
-  if is_on_source_side {
-    @rehang(shortcut.source, shortcut.sink, amount, dry)
-    @update_subtree(shortcut.source, shortcut.saving)
+  (top, anchor) = if is_on_source_side {
+    (shortcut.source, shortcut.sink)
   } else {
-    @rehang(shortcut.sink, shortcut.source, amount, dry)
-    @update_subtree(shortcut.sink, -shortcut.saving)
+    (shortcut.sink, shortcut.source)
   }
+
+  @rehang(top, Node { parent: anchor, cost: shortcut.cost, flow: amount }, dry)
+  @update_sources()
 }
 
 fn Tree.common_ancestor(self, first: Size, second: Size) -> Size {
   var a = first, b = second
   while a != b {
-    if @nodes[a].depth >= @nodes[b].depth { a = @nodes[a].parent } else { b = @nodes[b].parent }
+    if @depth(a) >= @depth(b) { a = @nodes[a].parent } else { b = @nodes[b].parent }
   }
 
   a
@@ -114,7 +146,7 @@ fn Tree.common_ancestor(self, first: Size, second: Size) -> Size {
 fn Tree.bottleneck(self, shortcut: Shortcut, apex: Size) -> (Size, Bool) {
   var found = (apex, false), least = i128.max_value(), node = shortcut.source
   while node != apex {
-    if @is_source(node) and @nodes[node].flow < least {
+    if not @is_sink(node) and @nodes[node].flow < least {
       found = (node, true)
       least = @nodes[node].flow
     }
@@ -124,7 +156,7 @@ fn Tree.bottleneck(self, shortcut: Shortcut, apex: Size) -> (Size, Bool) {
 
   node = shortcut.sink
   while node != apex {
-    if not @is_source(node) and @nodes[node].flow <= least {
+    if @is_sink(node) and @nodes[node].flow <= least {
       found = (node, false)
       least = @nodes[node].flow
     }
@@ -139,44 +171,39 @@ fn Tree.bottleneck(self, shortcut: Shortcut, apex: Size) -> (Size, Bool) {
 fn Tree.send_up(edit self, start: Size, ancestor: Size, amount: i128) {
   var node = start
   while node != ancestor {
-    @nodes[node].flow += if @is_source(node) { amount } else { -amount }
+    @nodes[node].flow += if @is_sink(node) { -amount } else { amount }
     node = @nodes[node].parent
   }
 }
 
-// Cuts the arc above `cut`, and hangs the piece that comes loose from `anchor`, by its node `top`.
+// Cuts the arc above `cut`, and hangs the piece that comes loose from a new arc, by its node `top`.
 // The path from `top` to `cut` turns upside down, so each arc on it passes to its other end.
-fn Tree.rehang(edit self, top: Size, anchor: Size, amount: Count, cut: Size) {
-  var node = top, parent = anchor, flow = amount
+fn Tree.rehang(edit self, top: Size, new_arc: Node, cut: Size) {
+  var node = top, arc = new_arc
   loop {
-    former_parent = @nodes[node].parent
-    @set_parent(node, parent)
-    flow = replace(edit @nodes[node].flow, flow)
+    former = replace(edit @nodes[node], arc)
     if node == cut { return }
-    (node, parent) = (former_parent, node)
+    arc = Node { ..former, parent: node }
+    node = former.parent
   }
 }
 
-fn Tree.set_parent(edit self, node: Size, parent: Size) {
-  (former, slot) = (@nodes[node].parent, @nodes[node].slot)
-  _ = @nodes[former].children.swap_remove(slot)
-  if slot < @nodes[former].children.size {
-    sibling = @nodes[former].children[slot]
-    @nodes[sibling].slot = slot
-  }
+// Works out each source's price and depth, after those of the sources above it.
+fn Tree.update_sources(edit self) {
+  var is_seen = List.filled(@root, false), path = List<Size>()
+  for start in 0..@root {
+    var source = start
+    while source != @root and not is_seen[source] {
+      is_seen[source] = true
+      path.push(source)
+      source = @nodes[source].parent
+      if @is_sink(source) { source = @nodes[source].parent }
+    }
 
-  @nodes[node].parent = parent
-  @nodes[node].slot = @nodes[parent].children.size
-  @nodes[parent].children.push(node)
-}
-
-// Brings the depths and prices of a piece that was just rehung up to date.
-fn Tree.update_subtree(edit self, top: Size, price_change: i128) {
-  var pending: List<Size> = [top]
-  while pending.pop() is some(node) {
-    @nodes[node].depth = @nodes[@nodes[node].parent].depth + 1
-    @prices[node] += price_change
-    pending.extend(@nodes[node].children)
+    while path.pop() is some(node) {
+      @prices[node] = @price(@nodes[node].parent) - @nodes[node].cost
+      @depths[node] = @depth(@nodes[node].parent) + 1
+    }
   }
 }
 
@@ -185,9 +212,8 @@ fn Tree.transfers(self) -> List<Transfer> {
   for number, node in @nodes {
     if node.flow == 0 { continue }
     (source, sink) = (min(number, node.parent), max(number, node.parent))
-    transfers.push(Transfer { from: source, to: sink - @source_count, amount: node.flow })
+    transfers.push(Transfer { from: source, to: sink - @root - 1, amount: node.flow })
   }
 
-  transfers.sort_by(transfer => (transfer.from, transfer.to))
   transfers
 }

@@ -4,7 +4,7 @@ import ./tickets { max_count }
 // Checks that the transfers meet the supplies and demands, and that nothing cheaper does. They're
 // the cheapest exactly when no cycle of rerouting has a negative cost, which Floyd-Warshall finds.
 fn expect_cheapest(supplies: [Count], demands: [Count], costs: [Int]) {
-  transfers = cheapest(supplies, demands, costs)
+  transfers = cheapest(supplies, demands, (from, to) => costs[from * demands.size + to])
   var unsent = copy supplies, unmet = copy demands
   for transfer in transfers {
     unsent[transfer.from] -= transfer.amount
@@ -43,11 +43,11 @@ fn parts(total: Int, count: Int, edit rng: random.Rng) -> List<Count> {
 }
 
 test "the nearest pair is passed over when that's cheaper for everyone" {
-  expect cheapest([1, 1], [1, 1], [1, 2, 2, 100])
+  expect cheapest([1, 1], [1, 1], (from, to) => [[1, 2], [2, 100]][from][to])
     == [Transfer { from: 0, to: 1, amount: 1 }, Transfer { from: 1, to: 0, amount: 1 }]
 }
 
-test "nothing to carry needs no transfers" { expect cheapest([], [], []).is_empty() }
+test "nothing to carry needs no transfers" { expect cheapest([], [], (_, _) => 0).is_empty() }
 
 // Small totals and few costs make for many ties and empty arcs, where a simplex could cycle.
 test "no rerouting is cheaper" {
@@ -74,6 +74,6 @@ test "no empty arc ever points down, so the solver can't cycle" (seed: Int) {
   var tree = Tree.new(parts(8, 6, edit rng), parts(8, 6, edit rng)), cursor: Size = 0
   while tree.find_shortcut(costs, edit cursor) is some(shortcut) {
     tree.pivot(shortcut)
-    expect tree.nodes[6..12].all(sink => sink.flow > 0)
+    expect tree.nodes[tree.root + 1..].all(sink => sink.flow > 0)
   }
 }

@@ -47,7 +47,14 @@ fn main() {
   var rng = random.new(1)
   for options in [100, 1_000_000] { time_redraw(options, 10_000_000, edit rng) }
   for options in [1000, 10_000] { time_expected_moves(options, edit rng) }
-  for (removed, added) in [(1000, 1000), (3000, 3000), (1, 100_000), (5, 100_000), (100_000, 5)] {
+  for (removed, added) in [
+    (1000, 1000),
+    (3000, 3000),
+    (1, 100_000),
+    (5, 100_000),
+    (100_000, 5),
+    (100, 100_000),
+  ] {
     time_nearby(removed, added, edit rng)
   }
 }

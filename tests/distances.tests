@@ -57,7 +57,7 @@ test "a distance is asked for once, and only from a shrinking option to a growin
     1
   })
 
-  expect asked == [(0, 3), (0, 4), (1, 3), (1, 4)]
+  expect asked.sorted() == [(0, 3), (0, 4), (1, 3), (1, 4)]
 }
 
 data NoRoad {}
