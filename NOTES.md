@@ -14,4 +14,6 @@
 6. The list of moves is exactly the difference between the old assignments and the new ones.
 
 ## Other rules
-- A weight of 0 means the same as leaving the option out.
+- A redraw takes bits only for members whose next option is in doubt, in their order. So the same plan, assignments and bits give the same result, in one call or in batches.
+- `Plan.nearby` asks for each distance once, in no promised order, and only from an option that shrank to one that grew. A distance may be negative, or differ by direction.
+- If several nearby plans are equally short, the order of the options decides which one is built.

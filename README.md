@@ -1,3 +1,77 @@
 # redraw
 
 Moves existing random assignments to a new set of weights, while changing as few as probability allows.
+
+Say that users are spread at random over servers, or over the arms of an experiment, and the weights change. Drawing again from scratch would uproot most of them. This package builds a *maximal coupling* instead: people leave only the options whose share fell, and only as often as the new weights need. Options can appear and disappear, and all the arithmetic is exact.
+
+## Using it
+
+Add this folder to your project with `stet add DIR local/redraw`.
+
+```stet
+import random
+import local/redraw { Plan, Weights }
+
+fn main() {
+  before = Weights<Text>.new([("red", 2), ("green", 1), ("blue", 1)])
+  after = Weights<Text>.new([("red", 1), ("green", 1), ("pink", 2)])
+  members: List<Text> = ["red", "green", "blue", "red"]
+
+  var rng = random.new(Random.bytes(8).load_le64(0))
+  result = Plan(before, after).redraw(members, () => rng.next())
+
+  // Green stays, blue goes to pink, and each red goes to pink with chance 1/2.
+  for move in result.moves { Console.print("member {move.member}: {move.from} -> {move.to}") }
+  Console.print("now {result.assignments}, with an expected turnover of {result.turnover}")
+}
+```
+
+**Use fresh bits for every redraw.** A seed that's used twice ties the new draw to the old one, and the assignments then stop following the weights. The package can't detect that.
+
+An option can be any type that can be a Map's key, and a member is a position in the list. demo/main.stet is a longer example, which sends players to nearby servers.
+
+| Call | What it does |
+|-|-|
+| `Weights<T>.new(pairs)` | Checks a list of `(option, weight)`. A weight of 0 is the same as leaving the option out. It fails with a `WeightsError` for a negative weight, a repeated option, or a total that's 0 or too large for an Int. |
+| `Plan(before, after)` | Plans the fewest moves. The options that shrank fill the ones that grew in the order that they're listed. |
+| `Plan.nearby(before, after, distance)` | Plans just as few moves, over the least expected distance. `distance(from, to)` returns any Int. |
+| `plan.redraw(assignments, next_bits)` | Returns the new `assignments`, the `moves` and the plan's `turnover`. `next_bits()` returns a random u64. |
+| `plan.turnover()` | The share of members that's expected to move, if they follow the old weights. |
+| `plan.expected_moves(assignments)` | The number of moves to expect from these very assignments. |
+| `plan.routes()` | Each way to move, with the `share` of all members that takes it and the `chance` that a member on its `from` does. |
+
+Those numbers are each a `Fraction`, with a `numerator` and a `denominator` in lowest terms, and `to_float()`. Members are drawn independently, so it's each one's odds that are exact, and the head counts vary as they do in any random draw.
+
+A redraw fails with `UnknownOption` if a member's option has no weight on either side, and with `StuckBits` if 128 draws in a row are unusable, which random bits do with a chance below 2^-128. If your own `next_bits` or `distance` fails, so does the call.
+
+## Speed
+
+These times are from bench/main.stet, with Ints as options.
+
+| Job | Time |
+|-|-|
+| Planning for a million options | 0.2 s |
+| Redrawing ten million members, over 100 options or a million | 0.4 s or 2.4 s |
+| A nearby plan from 1,000 options to 1,000, or from 3,000 to 3,000 | 0.15 s or 1.7 s |
+| A nearby plan from 100 options to 100,000 | 4.5 s |
+| `expected_moves` over 10,000 options with unrelated weights | 0.2 s, and it's quadratic in those |
+
+A nearby plan needs 8 bytes for each pair of an option that shrank and one that grew.
+
+## What's proved
+
+A plan gives each option a lottery of numbered tickets, and a member goes where their ticket says. These hold for all weights, and proved.stet has the main claims. They're checked with Ints as options.
+
+- With equally likely tickets, assignments that followed the old weights follow the new ones exactly.
+- Each option keeps the smaller of its old and new shares, and no plan could keep more.
+- Whatever the bits are, nobody leaves an option whose share stayed level or grew, and scaling all the weights moves nobody.
+- Everybody leaves an option that was removed, and nobody is sent to one.
+- The moves are exactly the differences between the old and new assignments, in order.
+- Weights and members are refused only for the reasons above, and `Plan(before, after)` always returns.
+
+**Checked on every call:** the solver behind `Plan.nearby` isn't proved. A proved check confirms that its answer adds up, or else the call panics, so the rules above cover nearby plans too.
+
+**Only tested:**
+- That a redraw picks each ticket equally often. The arithmetic that turns a number into a ticket is proved fair, but not the code that feeds it bits and passes the ticket on.
+- That a nearby plan is the shortest, against brute force and a search for cheaper reroutings, and that its solver ends.
+- The fractions in `turnover`, `expected_moves` and `routes`, against counts from drawing every ticket once.
