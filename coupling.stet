@@ -11,15 +11,10 @@ pub fn build(shares: [Share], transfers: [Transfer]) -> List<Lottery> {
 
   var lotteries = List<Lottery>()
   for option, share in shares {
-    invariant lotteries.size == option
     invariant every i, lottery in lotteries {
       lottery.ticket_count == kept(shares[i]) and every j: Int {
         lottery.tickets_for(j) == if j == i { kept(shares[i]) } else { 0 }
       }
-    }
-
-    invariant every j, each in shares {
-      arrivals(lotteries, j) == if j < option { kept(each) } else { 0 }
     }
 
     var lottery = Lottery.new()
@@ -28,7 +23,6 @@ pub fn build(shares: [Share], transfers: [Transfer]) -> List<Lottery> {
   }
 
   for at, transfer in transfers {
-    invariant lotteries.size == shares.size and is_maximal(lotteries, shares)
     invariant every i, share in shares {
       lotteries[i].ticket_count == kept(share) + sent(transfers[..at], i)
     }

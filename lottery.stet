@@ -99,7 +99,6 @@ proof fn holder_is_its_block(blocks: [Block], at: Int, ticket: Int) {
   claim holder(blocks, ticket) == blocks[at].outcome and ticket < end_of(blocks)
   claim held(blocks, blocks[at].outcome) > 0
 
-  held_is_bounded(blocks[..blocks.size - 1], blocks[at].outcome)
   if at < blocks.size - 1 { holder_is_its_block(blocks[..blocks.size - 1], at, ticket) }
 }
 

@@ -46,6 +46,7 @@ pub fn Plan.redraw<Option: Key + Copy + Owned, E>(
 
   var next = List<Option>(), moves = List<Move<Option>>()
   for member, current in assignments {
+    // The moves so far account for every change among the members that are done.
     invariant next.size == member and are_differences(moves, assignments[..member], next)
     invariant every i, to in next { @allows(assignments[i], to) }
 

@@ -29,7 +29,6 @@ fn is_settlement(proposed: [Transfer], shares: [Share]) -> Bool {
 
   var unsent = shares.map(share => share.surplus()), unmet = shares.map(share => share.shortfall())
   for at, transfer in proposed {
-    invariant unsent.size == shares.size and unmet.size == shares.size
     invariant every earlier in proposed[..at] { is_downhill(earlier, shares) }
     invariant every i, share in shares {
       0 <= unsent[i] <= share.surplus() and unsent[i] == share.surplus() - sent(proposed[..at], i)

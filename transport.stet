@@ -24,7 +24,6 @@ pub fn in_order(shares: [Share]) -> List<Transfer> {
     invariant gaps.size == shares.size and gaps.sum() == 0 and 0 <= from and 0 <= to
     invariant every i in 0..from { gaps[i] <= 0 }
     invariant every i in 0..to { gaps[i] >= 0 }
-    invariant every transfer in transfers { is_downhill(transfer, shares) }
     invariant every i, share in shares {
       sent(transfers, i) + max(gaps[i], 0) == share.surplus()
         and received(transfers, i) + max(-gaps[i], 0) == share.shortfall()

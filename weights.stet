@@ -43,12 +43,8 @@ pub fn Weights.new(pairs: [(Option, Int)]) -> Weights<Option> fails WeightsError
       any i in 0..at { pairs[i].0 == listed }
     }
 
-    invariant are_usable(pairs[..at])
-
     if weight < 0 { fail :negative(at) }
     if by_option.has(option) { fail :repeated(at) }
-    prove pairs.sum(pair => pair.1) == total + weight + pairs[at + 1..].sum(pair => pair.1)
-    prove if are_usable(pairs) { pairs[at + 1..].sum(pair => pair.1) >= 0 }
     total = total.checked_add(weight) else fail :total_too_large
     by_option[option] = weight
   }
