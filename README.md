@@ -75,3 +75,4 @@ A plan gives each option a lottery of numbered tickets, and a member goes where 
 - That a redraw picks each ticket equally often. The arithmetic that turns a number into a ticket is proved fair, but not the code that feeds it bits and passes the ticket on.
 - That a nearby plan is the shortest, against brute force and a search for cheaper reroutings, and that its solver ends.
 - The fractions in `turnover`, `expected_moves` and `routes`, against counts from drawing every ticket once.
+- That the other calls never panic. Their claims are about the calls that return.
