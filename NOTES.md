@@ -12,8 +12,9 @@
 4. No plan could move fewer people, and the turnover that I'm told is exact.
 5. Preferring nearby destinations never moves more people, and no plan that moves as few has a shorter expected distance.
 6. The list of moves is exactly the difference between the old assignments and the new ones.
+7. A weight of 0 gives the same plan as leaving the option out.
 
 ## Other rules
 - A redraw takes bits only for members whose next option is in doubt, in their order. So the same plan, assignments and bits give the same result, in one call or in batches.
 - `Plan.nearby` asks for each distance once, in no promised order, and only from an option that shrank to one that grew. A distance may be negative, or differ by direction.
-- If several nearby plans are equally short, the order of the options decides which one is built.
+- If several nearby plans are equally short, the order of the options (the same order as in `Plan`) decides which one is built.

@@ -32,8 +32,8 @@ An option can be any type that can be a Map's key, and a member is a position in
 
 | Call | What it does |
 |-|-|
-| `Weights<T>.new(pairs)` | Checks a list of `(option, weight)`. A weight of 0 is the same as leaving the option out. It fails with a `WeightsError` for a negative weight, a repeated option, or a total that's 0 or too large for an Int. |
-| `Plan(before, after)` | Plans the fewest moves. The options that shrank fill the ones that grew in the order that they're listed. |
+| `Weights<T>.new(pairs)` | Checks a list of `(option, weight)`. A weight of 0 is the same as leaving the option out, except that the option can't be listed again. It fails with a `WeightsError` for a negative weight, a repeated option, or a total that's 0 or too large for an Int. |
+| `Plan(before, after)` | Plans the fewest moves. The options that shrank fill the ones that grew in order: first the options with an old weight, as `before` lists them, and then the rest, as `after` lists them. |
 | `Plan.nearby(before, after, distance)` | Plans just as few moves, over the least expected distance. `distance(from, to)` returns any Int. |
 | `plan.redraw(assignments, next_bits)` | Returns the new `assignments`, the `moves` and the plan's `turnover`. `next_bits()` returns a random u64. |
 | `plan.turnover()` | The share of members that's expected to move, if they follow the old weights. |

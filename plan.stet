@@ -29,7 +29,8 @@ pub data Route<Option: Key + Copy + Owned> {
 }
 
 // Returns a plan that moves as few members as any can. The options that shrank fill the ones that
-// grew in the order that they were listed.
+// grew in order: first those with an old weight, as `before` lists them, and then the rest, as
+// `after` lists them.
 pub fn Plan.new(before: Weights<Option>, after: Weights<Option>) -> Plan<Option> {
   claim result.is_between(before, after)
   claim never panics

@@ -17,12 +17,14 @@ pub WeightsError is Shown {
 pub type Weight = Int where it >= 0
 pub type Total = Int where it >= 1
 
-// An option's share is its weight divided by the total.
+// An option's share is its weight divided by the total. `by_option` has the options whose weight is
+// positive, in the order that they were listed.
 pub type Weights<Option: Key + Copy + Owned> {
   pub readonly by_option: Map<Option, Weight>,
   pub readonly total: Total,
 }
   claim @total == @by_option.values().sum()
+  claim every _, weight in @by_option { weight > 0 }
 
 // Takes each option with its weight. A weight of 0 is the same as leaving the option out.
 pub fn Weights.new(pairs: [(Option, Int)]) -> Weights<Option> fails WeightsError {
@@ -35,18 +37,31 @@ pub fn Weights.new(pairs: [(Option, Int)]) -> Weights<Option> fails WeightsError
       }
   }
 
-  var by_option = Map<Option, Weight>(), total = 0
+  // A weight of 0 leaves no trace, not even in the order.
+  claim if succeeds { result.by_option.keys() == weighted_options(pairs) }
+
+  var by_option = Map<Option, Weight>(), weightless = Set<Option>(), total = 0
   for at, (option, weight) in pairs {
     invariant total == pairs[..at].sum(pair => pair.1) and total == by_option.values().sum()
-    invariant every i in 0..at { by_option.get(pairs[i].0) == pairs[i].1 }
+    invariant by_option.keys() == weighted_options(pairs[..at])
+    invariant every _, positive in by_option { positive > 0 }
+    invariant every i in 0..at {
+      (by_option.get(pairs[i].0) else 0) == pairs[i].1
+        and (pairs[i].1 > 0 or weightless.has(pairs[i].0))
+    }
+
+    invariant every listed in weightless {
+      any i in 0..at { pairs[i].0 == listed }
+    }
+
     invariant every listed, _ in by_option {
       any i in 0..at { pairs[i].0 == listed }
     }
 
     if weight < 0 { fail :negative(at) }
-    if by_option.has(option) { fail :repeated(at) }
+    if by_option.has(option) or weightless.has(option) { fail :repeated(at) }
     total = total.checked_add(weight) else fail :total_too_large
-    by_option[option] = weight
+    if weight > 0 { by_option[option] = weight } else { weightless.add(option) }
   }
 
   if total == 0 { fail :no_positive_weight }
@@ -61,4 +76,8 @@ pub spec fn are_usable<Option: Key>(pairs: [(Option, Int)]) -> Bool {
   every i, pair in pairs {
     pair.1 >= 0 and every j in 0..i { pairs[j].0 != pair.0 }
   }
+}
+
+pub spec fn weighted_options<Option: Exact>(pairs: [(Option, Int)]) -> [Option] {
+  pairs.filter(pair => pair.1 > 0).map(pair => pair.0)
 }

@@ -2,6 +2,7 @@ test "weights are looked up by option, and one that isn't listed weighs nothing"
   weights = Weights<Text>.new([("a", 3), ("b", 0), ("c", 4)])
   expect weights.total == 7
   expect ["a", "b", "c", "d"].map(option => weights.weight(option)) == [3, 0, 4, 0]
+  expect weights.by_option.keys() == ["a", "c"]
 }
 
 test "weights that describe no random choice are refused" {
@@ -9,6 +10,7 @@ test "weights that describe no random choice are refused" {
   expect Weights<Text>.new([("a", 0)]) fails :no_positive_weight
   expect Weights<Text>.new([("a", 2), ("b", -1)]) fails :negative(1)
   expect Weights<Text>.new([("a", 0), ("b", 1), ("a", 1)]) fails :repeated(2)
+  expect Weights<Text>.new([("a", each(0, 1)), ("b", 1), ("a", each(0, 1))]) fails :repeated(2)
 }
 
 test "the total can be as large as an Int, and no larger" {
