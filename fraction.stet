@@ -4,6 +4,7 @@ import big { Nat }
 
 // A fraction in lowest terms, so that `==` compares values. It's never negative.
 pub type Fraction { pub readonly numerator: Nat, pub readonly denominator: Nat }
+  claim @denominator.value() > 0
 
 pub Fraction is Equal
 
@@ -17,6 +18,8 @@ pub Fraction is Shown {
 pub fn Fraction.new(numerator: i128, denominator: i128) -> Fraction {
   require numerator >= 0, denominator >= 1
 
+  claim result.equals(numerator, denominator)
+
   top = big.Integer.from_i128(numerator).magnitude
   bottom = big.Integer.from_i128(denominator).magnitude
   common = top.gcd(bottom)
@@ -26,6 +29,8 @@ pub fn Fraction.new(numerator: i128, denominator: i128) -> Fraction {
 // Any factor that cancels has to divide both denominators. Looking only there keeps it cheap to add
 // a small fraction to a very long one (Knuth, volume 2, section 4.5.1).
 pub fn Fraction.plus(self, other: Fraction) -> Fraction {
+  claim result.equals(@top() * other.bottom() + other.top() * @bottom(), @bottom() * other.bottom())
+
   common = @denominator.gcd(other.denominator)
   own_part = divided(@denominator, common)
   sum = @numerator.mul(divided(other.denominator, common)).add(other.numerator.mul(own_part))
@@ -37,6 +42,8 @@ pub fn Fraction.plus(self, other: Fraction) -> Fraction {
 }
 
 pub fn Fraction.times(self, count: Size) -> Fraction {
+  claim result.equals(@top() * count, @bottom())
+
   factor = Nat.from_u64(u64(count))
   common = factor.gcd(@denominator)
   Fraction {
@@ -50,7 +57,19 @@ pub fn Fraction.to_float(self) -> F64 {
   @numerator.to_integer().divide_to_float(@denominator.to_integer()) else F64.infinity()
 }
 
+// The fraction has the value top / bottom, which needn't be in lowest terms.
+pub spec fn Fraction.equals(self, top: Int, bottom: Int) -> Bool {
+  bottom > 0 and @top() * bottom == top * @bottom()
+}
+
+spec fn Fraction.top(self) -> Int { @numerator.value() }
+spec fn Fraction.bottom(self) -> Int { @denominator.value() }
+
+// The library's gcd isn't proved, so this keeps a bug in it from ever changing a fraction's value.
 fn divided(number: Nat, factor: Nat) -> Nat {
+  claim factor.value() > 0 and result.value() * factor.value() == number.value()
+
   division = number.div_rem(factor) else panic("a denominator's factor is never 0")
+  if not division.remainder.is_zero() { panic("a common factor leaves no remainder") }
   division.quotient
 }
