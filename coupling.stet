@@ -68,3 +68,8 @@ spec fn kept(share: Share) -> Int { min(share.before, share.after) }
 pub spec fn arrivals(lotteries: [Lottery], option: Int) -> Int {
   lotteries.sum(lottery => lottery.tickets_for(option))
 }
+
+// How many tickets leave a member where they are, in all the lotteries together.
+pub spec fn staying(lotteries: [Lottery]) -> Int {
+  range_list(0, lotteries.size).sum(option => lotteries[option].tickets_for(option))
+}

@@ -40,6 +40,8 @@ pub fn Plan.redraw<Option: Key + Copy + Owned, E>(
       and are_differences(result.moves, assignments, result.assignments)
   }
 
+  claim if succeeds { @has_turnover(result.turnover) }
+
   claim if fails UnknownOption(_) {
     any option in assignments { not @knows(option) }
   }

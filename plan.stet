@@ -2,7 +2,7 @@
 
 part moves
 
-import ./coupling { arrivals, is_coupling, is_maximal }
+import ./coupling { arrivals, is_coupling, is_maximal, staying }
 import ./fraction { Fraction }
 import ./lottery { Lottery }
 import ./nearby
@@ -64,12 +64,14 @@ pub fn Plan.nearby<Option: Key + Copy + Owned, E>(
 
 // Returns the share of members that's expected to move, if they follow the old weights. This is the
 // total variation distance between the two sets of weights.
-pub fn Plan.turnover(self) -> Fraction { Fraction(@moving_tickets(), @ticket_count) }
+pub fn Plan.turnover(self) -> Fraction {
+  claim @has_turnover(result)
+
+  Fraction(@moving_tickets(), @ticket_count)
+}
 
 fn Plan.moving_tickets(self) -> Count {
-  // These are all the tickets, but for those that leave a member where they are.
-  claim result
-    == @ticket_count - range_list(0, @lotteries.size).sum(i => @lotteries[i].tickets_for(i))
+  claim result == @ticket_count - staying(@lotteries)
 
   var moving: Count = 0
   for number in 0..@shares.size {
@@ -109,13 +111,14 @@ fn common_shares<Option: Key + Copy + Owned>(
 ) -> Map<Option, Share> {
   claim has_equal_totals(result.values())
   claim old_tickets(result) == before.total * after.total
-  claim are_shares_of(result, before, after)
+  claim are_shares_of(result, before, after) and result.keys() == option_order(before, after)
 
   var shares = Map<Option, Share>()
   spec var old_weight_done = 0
   for option, weight in before.by_option {
     invariant old_weight_done + _rest.entry_list().sum(entry => entry.value) == before.total
     invariant old_tickets(shares) == old_weight_done * after.total and new_tickets(shares) == 0
+    invariant shares.keys() + _rest.keys() == before.by_option.keys()
     invariant every each: Option {
       shares.has(each) == (before.by_option.has(each) and not _rest.has(each))
     }
@@ -133,6 +136,13 @@ fn common_shares<Option: Key + Copy + Owned>(
     invariant new_weight_done + _rest.entry_list().sum(entry => entry.value) == after.total
     invariant old_tickets(shares) == before.total * after.total
     invariant new_tickets(shares) == new_weight_done * before.total
+    invariant shares.keys() + _rest.keys().filter(each => not before.by_option.has(each))
+      == option_order(before, after)
+    invariant every each: Option {
+      shares.has(each)
+        == (before.by_option.has(each) or (after.by_option.has(each) and not _rest.has(each)))
+    }
+
     invariant every each: Option {
       share_of(shares, each).before == before.weight(each) * after.total
         and share_of(shares, each).after
@@ -159,7 +169,53 @@ spec fn new_tickets<Option: Key + Copy + Owned>(shares: Map<Option, Share>) -> I
 
 // The plan leads from these old weights to these new ones.
 pub spec fn Plan.is_between(self, before: Weights<Option>, after: Weights<Option>) -> Bool {
-  @ticket_count == before.total * after.total and are_shares_of(@shares, before, after)
+  @ticket_count == before.total * after.total
+    and are_shares_of(@shares, before, after)
+    and @shares.keys() == option_order(before, after)
+}
+
+// The options with an old weight come first, and then the rest, each in the order of its own list.
+spec fn option_order<Option: Key + Copy + Owned>(
+  before: Weights<Option>,
+  after: Weights<Option>,
+) -> [Option] {
+  before.by_option.keys()
+    + after.by_option.keys().filter(option => not before.by_option.has(option))
+}
+
+// The fraction is the share of the plan's tickets that don't leave a member where they are.
+pub spec fn Plan.has_turnover(self, turnover: Fraction) -> Bool {
+  turnover.equals(@ticket_count - staying(@lotteries), @ticket_count)
+}
+
+// The share that the options lose between them, out of `before.total * after.total`.
+pub spec fn lost_share<Option: Key + Copy + Owned>(
+  before: Weights<Option>,
+  after: Weights<Option>,
+) -> Int {
+  before.by_option.keys().sum(
+    option => max(before.weight(option) * after.total - after.weight(option) * before.total, 0)
+  )
+}
+
+pub proof fn turnover_is_the_lost_share<Option: Key + Copy + Owned>(
+  plan: Plan<Option>,
+  before: Weights<Option>,
+  after: Weights<Option>,
+) {
+  require plan.is_between(before, after)
+
+  claim plan.ticket_count - staying(plan.lotteries) == lost_share(before, after)
+
+  spec keys = plan.shares.keys()
+  spec count = before.by_option.size
+  prove plan.ticket_count - staying(plan.lotteries)
+    == plan.shares.values().sum(share => share.surplus())
+  prove plan.shares.values().sum(share => share.surplus())
+    == keys.sum(option => share_of(plan.shares, option).surplus())
+  prove keys[count..].sum(option => share_of(plan.shares, option).surplus()) == 0
+  prove keys[..count].sum(option => share_of(plan.shares, option).surplus())
+    == lost_share(before, after)
 }
 
 // How many of the plan's tickets start on an option, and how many end on it.

@@ -2,7 +2,7 @@
 // for its proofs, and users can't import it.
 
 import random
-import ./plan { Plan, Redrawn, are_differences }
+import ./plan { Plan, Redrawn, are_differences, lost_share, turnover_is_the_lost_share }
 import ./weights { Weights }
 
 // Out of `before.total * after.total` equally likely tickets, each option starts with exactly its
@@ -56,6 +56,12 @@ pub fn plan_and_redraw(
     are_differences(result.moves, assignments, result.assignments)
   }
 
+  // The turnover is the share that the options lose between them, which no plan could keep in
+  // place.
+  claim if succeeds {
+    result.turnover.equals(lost_share(before, after), before.total * after.total)
+  }
+
   // A member is only refused for being on an option that neither side has.
   claim if fails plan.UnknownOption(_) {
     any option in assignments { before.weight(option) == 0 and after.weight(option) == 0 }
@@ -67,6 +73,7 @@ pub fn plan_and_redraw(
     Plan.new(before, after)
   }
 
+  proof turnover_is_the_lost_share(chosen, before, after)
   chosen.redraw(assignments, () => rng.next())
 }
 
