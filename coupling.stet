@@ -1,13 +1,15 @@
 // A coupling gives each option a lottery, which says where a member on that option goes next.
 
 import ./lottery { Lottery }
-import ./transport { Share, Transfer, received, sent, settles }
+import ./transport { Share, Transfer, are_ordered, received, sent, settles }
 
 // Each option keeps all the tickets that it can, and the transfers say where the rest go.
 pub fn build(shares: [Share], transfers: [Transfer]) -> List<Lottery> {
-  proved require settles(transfers, shares)
+  proved require settles(transfers, shares) and are_ordered(transfers)
 
   claim is_coupling(result, shares) and is_maximal(result, shares)
+  claim every lottery in result { lottery.has_one_block_each() }
+  claim only_follows(result, transfers)
 
   var lotteries = List<Lottery>()
   for option, share in shares {
@@ -16,6 +18,8 @@ pub fn build(shares: [Share], transfers: [Transfer]) -> List<Lottery> {
         lottery.tickets_for(j) == if j == i { kept(shares[i]) } else { 0 }
       }
     }
+
+    invariant every lottery in lotteries { lottery.has_one_block_each() }
 
     var lottery = Lottery.new()
     lottery.add(option, min(share.before, share.after))
@@ -31,6 +35,10 @@ pub fn build(shares: [Share], transfers: [Transfer]) -> List<Lottery> {
       arrivals(lotteries, i) == kept(share) + received(transfers[..at], i)
     }
 
+    invariant every lottery in lotteries { lottery.has_one_block_each() }
+    invariant only_follows(lotteries, transfers[..at])
+
+    prove lotteries[transfer.from].tickets_for(transfer.to) == 0
     lotteries[transfer.from].add(transfer.to, transfer.amount)
   }
 
@@ -50,6 +58,17 @@ pub spec fn is_maximal(lotteries: [Lottery], shares: [Share]) -> Bool {
     lotteries[i].tickets_for(i) == kept(share) and every j: Int {
       if j != i and lotteries[i].tickets_for(j) > 0 {
         share.after < share.before and 0 <= j < shares.size and shares[j].after > shares[j].before
+      }
+    }
+  }
+}
+
+// Members only move where one of the transfers leads.
+pub spec fn only_follows(lotteries: [Lottery], transfers: [Transfer]) -> Bool {
+  every from, lottery in lotteries {
+    every to: Int {
+      if to != from and lottery.tickets_for(to) > 0 {
+        any transfer in transfers { transfer.from == from and transfer.to == to }
       }
     }
   }

@@ -21,6 +21,10 @@ pub fn Lottery.add(edit self, outcome: Size, amount: Count) {
     @tickets_for(other) == (old self).tickets_for(other) + if other == outcome { amount } else { 0 }
   }
 
+  claim if (old self).has_one_block_each() and (old self).tickets_for(outcome) == 0 {
+    @has_one_block_each()
+  }
+
   if amount == 0 { return }
   @blocks.push(Block { outcome, start: @ticket_count, end: @ticket_count + amount })
   @ticket_count += amount
@@ -51,6 +55,14 @@ pub spec fn Lottery.tickets_for(self, outcome: Int) -> Int {
   proof held_is_bounded(@blocks, outcome)
 
   held(@blocks, outcome)
+}
+
+// Each outcome has all of its tickets in a single block.
+pub spec fn Lottery.has_one_block_each(self) -> Bool {
+  every i, block in @blocks {
+    @tickets_for(block.outcome) == block.end - block.start
+      and every j in 0..i { @blocks[j].outcome != block.outcome }
+  }
 }
 
 // If each ticket were drawn once, an outcome would come up exactly `tickets_for` times.

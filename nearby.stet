@@ -1,11 +1,11 @@
 // Carries probability over the shortest total distance.
 
 import ./simplex
-import ./transport { Share, Transfer, is_downhill, received, sent, settles }
+import ./transport { Share, Transfer, are_ordered, is_downhill, received, sent, settles }
 
 // Asks for the distance once for each pair of an option that shrank and one that grew.
 pub fn transfers<E>(shares: [Share], distance: fn(Size, Size) -> Int fails E) -> List<Transfer> {
-  claim if succeeds { settles(result, shares) }
+  claim if succeeds { settles(result, shares) and are_ordered(result) }
 
   var shrunk = List<Size>(), grown = List<Size>()
   for option, share in shares {
@@ -25,10 +25,11 @@ pub fn transfers<E>(shares: [Share], distance: fn(Size, Size) -> Int fails E) ->
 }
 
 fn is_settlement(proposed: [Transfer], shares: [Share]) -> Bool {
-  claim if result { settles(proposed, shares) }
+  claim if result { settles(proposed, shares) and are_ordered(proposed) }
 
   var unsent = shares.map(share => share.surplus()), unmet = shares.map(share => share.shortfall())
   for at, transfer in proposed {
+    invariant are_ordered(proposed[..at])
     invariant every earlier in proposed[..at] { is_downhill(earlier, shares) }
     invariant every i, share in shares {
       0 <= unsent[i] <= share.surplus() and unsent[i] == share.surplus() - sent(proposed[..at], i)
@@ -37,6 +38,10 @@ fn is_settlement(proposed: [Transfer], shares: [Share]) -> Bool {
     invariant every i, share in shares {
       0 <= unmet[i] <= share.shortfall()
         and unmet[i] == share.shortfall() - received(proposed[..at], i)
+    }
+
+    if at > 0 and (proposed[at - 1].from, proposed[at - 1].to) >= (transfer.from, transfer.to) {
+      return false
     }
 
     if transfer.from >= shares.size or transfer.to >= shares.size { return false }

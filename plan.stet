@@ -1,6 +1,6 @@
 // A plan says, for each option, how likely a member on it is to stay, and where they go otherwise.
 
-part moves
+part moves, routes
 
 import ./coupling { arrivals, is_coupling, is_maximal, staying }
 import ./fraction { Fraction }
@@ -18,15 +18,7 @@ pub type Plan<Option: Key + Copy + Owned> {
 } where ticket_count >= 1
   claim @ticket_count == old_tickets(@shares)
   claim is_coupling(@lotteries, @shares.values()) and is_maximal(@lotteries, @shares.values())
-
-// Probability that flows from one option to another. `share` is the part of all members that is
-// expected to go this way, and `chance` is how likely one member on `from` is to.
-pub data Route<Option: Key + Copy + Owned> {
-  from: Option,
-  to: Option,
-  share: Fraction,
-  chance: Fraction,
-}
+  claim every lottery in @lotteries { lottery.has_one_block_each() }
 
 // Returns a plan that moves as few members as any can. The options that shrank fill the ones that
 // grew in order: first those with an old weight, as `before` lists them, and then the rest, as
@@ -83,25 +75,6 @@ fn Plan.moving_tickets(self) -> Count {
   }
 
   moving
-}
-
-// Lists every way that a member can move. Staying isn't listed.
-pub fn Plan.routes(self) -> List<Route<Option>> {
-  var routes = List<Route<Option>>()
-  for from, lottery in @lotteries {
-    for block in lottery.blocks {
-      if block.outcome == from { continue }
-      amount = block.end - block.start
-      routes.push(Route {
-        from: @shares.key_at(from),
-        to: @shares.key_at(block.outcome),
-        share: Fraction(amount, @ticket_count),
-        chance: Fraction(amount, lottery.ticket_count),
-      })
-    }
-  }
-
-  routes
 }
 
 // Multiplying each set of weights by the other's total gives both the same total, with no rounding.

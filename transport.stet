@@ -15,7 +15,7 @@ pub data Transfer { from: Size, to: Size, amount: Count }
 pub fn in_order(shares: [Share]) -> List<Transfer> {
   proved require has_equal_totals(shares)
 
-  claim settles(result, shares)
+  claim settles(result, shares) and are_ordered(result)
 
   // What's left of each option's surplus, or minus what's left of its shortfall.
   var gaps = shares.map(share => share.before - share.after)
@@ -24,6 +24,12 @@ pub fn in_order(shares: [Share]) -> List<Transfer> {
     invariant gaps.size == shares.size and gaps.sum() == 0 and 0 <= from and 0 <= to
     invariant every i in 0..from { gaps[i] <= 0 }
     invariant every i in 0..to { gaps[i] >= 0 }
+    invariant are_ordered(transfers) and every done in transfers {
+      done.from <= from
+        and done.to <= to
+        and (done.from < from or done.to < to or gaps[from] == 0 or gaps[to] == 0)
+    }
+
     invariant every i, share in shares {
       sent(transfers, i) + max(gaps[i], 0) == share.surplus()
         and received(transfers, i) + max(-gaps[i], 0) == share.shortfall()
@@ -57,6 +63,16 @@ pub spec fn has_equal_totals(shares: [Share]) -> Bool {
 pub spec fn settles(transfers: [Transfer], shares: [Share]) -> Bool {
   (every transfer in transfers { is_downhill(transfer, shares) }) and every i, share in shares {
     sent(transfers, i) == share.surplus() and received(transfers, i) == share.shortfall()
+  }
+}
+
+// The transfers are sorted by `from` and then by `to`, and no two have the same of both.
+pub spec fn are_ordered(transfers: [Transfer]) -> Bool {
+  every i, later in transfers {
+    every j in 0..i {
+      transfers[j].from < later.from
+        or (transfers[j].from == later.from and transfers[j].to < later.to)
+    }
   }
 }
 
