@@ -29,7 +29,7 @@ pub fn Fraction.new(numerator: i128, denominator: i128) -> Fraction {
 // Any factor that cancels has to divide both denominators. Looking only there keeps it cheap to add
 // a small fraction to a very long one (Knuth, volume 2, section 4.5.1).
 pub fn Fraction.plus(self, other: Fraction) -> Fraction {
-  claim result.equals(@top() * other.bottom() + other.top() * @bottom(), @bottom() * other.bottom())
+  claim result.is_sum_of(self, other)
 
   common = @denominator.gcd(other.denominator)
   own_part = divided(@denominator, common)
@@ -62,6 +62,10 @@ pub spec fn Fraction.equals(self, top: Int, bottom: Int) -> Bool {
   bottom > 0 and @top() * bottom == top * @bottom()
 }
 
+pub spec fn Fraction.is_sum_of(self, a: Fraction, b: Fraction) -> Bool {
+  @equals(a.top() * b.bottom() + b.top() * a.bottom(), a.bottom() * b.bottom())
+}
+
 spec fn Fraction.top(self) -> Int { @numerator.value() }
 spec fn Fraction.bottom(self) -> Int { @denominator.value() }
 
@@ -72,4 +76,44 @@ fn divided(number: Nat, factor: Nat) -> Nat {
   division = number.div_rem(factor) else panic("a denominator's factor is never 0")
   if not division.remainder.is_zero() { panic("a common factor leaves no remainder") }
   division.quotient
+}
+
+// A fraction can be written over any multiple of its bottom.
+pub proof fn expands(fraction: Fraction, top: Int, bottom: Int, part: Int, whole: Int) {
+  require fraction.equals(top, bottom), whole > 0
+  require whole / bottom * bottom == whole, part == top * (whole / bottom)
+
+  claim fraction.equals(part, whole)
+
+  multiply_both_sides(fraction.top() * bottom, top * fraction.bottom(), whole / bottom)
+  multiply_both_sides(whole / bottom * bottom, whole, fraction.top())
+  multiply_both_sides(part, top * (whole / bottom), fraction.bottom())
+}
+
+// Two fractions of the same whole add up as their tops do.
+pub proof fn adds_over_whole(
+  first: Fraction,
+  second: Fraction,
+  sum: Fraction,
+  a: Int,
+  b: Int,
+  whole: Int,
+) {
+  require first.equals(a, whole), second.equals(b, whole), sum.is_sum_of(first, second)
+
+  claim sum.equals(a + b, whole)
+
+  spec both = first.bottom() * second.bottom()
+  spec crossed = first.top() * second.bottom() + second.top() * first.bottom()
+  multiply_both_sides(first.top() * whole, a * first.bottom(), second.bottom())
+  multiply_both_sides(second.top() * whole, b * second.bottom(), first.bottom())
+  multiply_both_sides(sum.top() * both, crossed * sum.bottom(), whole)
+  multiply_both_sides(crossed * whole, (a + b) * both, sum.bottom())
+  cancels(sum.top() * whole, (a + b) * sum.bottom(), both)
+}
+
+proof fn cancels(a: Int, b: Int, factor: Int) {
+  require a * factor == b * factor, factor > 0
+
+  claim a == b
 }

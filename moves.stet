@@ -63,27 +63,6 @@ pub fn Plan.redraw<Option: Key + Copy + Owned, E>(
   Redrawn { assignments: next, moves, turnover: @turnover() }
 }
 
-// Returns how many moves to expect from redrawing these very assignments, whether or not they
-// follow the old weights. The fraction can grow by a few bytes for each shrinking option that has
-// members, so the time can be quadratic in the number of those.
-pub fn Plan.expected_moves(self, assignments: [Option]) -> Fraction fails UnknownOption {
-  var counts = List.filled(@shares.size, 0)
-  for member, option in assignments {
-    number = @number_of(option) else fail UnknownOption { member }
-    counts[number] += 1
-  }
-
-  var expected = Fraction(0, 1)
-  for number, count in counts {
-    share = @shares.value_at(number)
-    if count > 0 and share.surplus() > 0 {
-      expected = expected.plus(Fraction(share.surplus(), share.before).times(count))
-    }
-  }
-
-  expected
-}
-
 fn Plan.number_of(self, option: Option) -> Size? {
   claim (result is not none) == @knows(option)
   claim if result is some(number) { number < @shares.size and @shares.key_at(number) == option }

@@ -1,9 +1,9 @@
 // A plan says, for each option, how likely a member on it is to stay, and where they go otherwise.
 
-part moves, routes
+part expected, moves, routes
 
 import ./coupling { arrivals, is_coupling, is_maximal, staying }
-import ./fraction { Fraction }
+import ./fraction { Fraction, adds_over_whole, expands }
 import ./lottery { Lottery }
 import ./nearby
 import ./tickets { Count }

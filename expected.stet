@@ -1,0 +1,111 @@
+// Works out how many moves to expect from a list of assignments.
+
+part of plan
+
+// Returns how many moves to expect from redrawing these very assignments, whether or not they
+// follow the old weights. The fraction can grow by a few bytes for each shrinking option that has
+// members, so the time can be quadratic in the number of those.
+pub fn Plan.expected_moves(self, assignments: [Option]) -> Fraction fails UnknownOption {
+  claim succeeds == every option in assignments { @knows(option) }
+  claim if succeeds {
+    result.equals(assignments.sum(option => @chance_of_leaving(option)), @whole())
+  }
+
+  var counts = List.filled(@shares.size, 0)
+  for member, option in assignments {
+    invariant every done in assignments[..member] { @knows(done) }
+    invariant counts.size == @shares.size and every count in counts { count >= 0 }
+    invariant assignments[..member].sum(done => @chance_of_leaving(done)) == @leaving_from(counts)
+
+    number = @number_of(option) else fail UnknownOption { member }
+    spec earlier = counts
+    counts[number] += 1
+    proof sum_differs_at(
+      range_list(0, counts.size),
+      number,
+      i => earlier[i] * @leaving(i),
+      i => counts[i] * @leaving(i),
+    )
+  }
+
+  var expected = Fraction(0, 1)
+  for number, count in counts {
+    invariant expected.equals(@leaving_from(counts[..number]), @whole())
+
+    if count > 0 and @shares.value_at(number).surplus() > 0 {
+      moves = @moves_from(number, count)
+      spec so_far = expected
+      expected = expected.plus(moves)
+      proof adds_over_whole(
+        so_far,
+        moves,
+        expected,
+        @leaving_from(counts[..number]),
+        count * @leaving(number),
+        @whole(),
+      )
+    }
+  }
+
+  expected
+}
+
+// Returns how many moves to expect from this many members on an option that shrank.
+fn Plan.moves_from(self, number: Size, count: Size) -> Fraction {
+  require number < @shares.size, @shares.value_at(number).surplus() > 0
+
+  claim result.equals(count * @leaving(number), @whole())
+
+  share = @shares.value_at(number)
+  chance = Fraction(share.surplus(), share.before)
+  proof size_divides_product(@lotteries, number)
+  prove share.before == @lotteries[number].ticket_count
+  prove @leaving(number) == share.surplus() * (@whole() / share.before)
+  proof expands(chance, share.surplus(), share.before, @leaving(number), @whole())
+  chance.times(count)
+}
+
+// Chances are counted out of this, since every lottery's size divides it.
+pub spec fn Plan.whole(self) -> Int { product_of_sizes(@lotteries) }
+
+// The chance that a member leaves an option, out of `whole`.
+pub spec fn Plan.chance_of_leaving(self, option: Option) -> Int { @leaving(@number(option)) }
+
+spec fn Plan.leaving(self, number: Int) -> Int {
+  lottery = @lotteries.get(number) else return 0
+  if lottery.ticket_count == 0 { return 0 }
+  (lottery.ticket_count - lottery.tickets_for(number)) * (@whole() / lottery.ticket_count)
+}
+
+spec fn Plan.leaving_from(self, counts: [Int]) -> Int {
+  range_list(0, counts.size).sum(i => counts[i] * @leaving(i))
+}
+
+spec fn product_of_sizes(lotteries: [Lottery]) -> Int {
+  claim result >= 1
+
+  last = lotteries.last() else return 1
+  product_of_sizes(lotteries[..lotteries.size - 1]) * max(last.ticket_count, 1)
+}
+
+proof fn size_divides_product(lotteries: [Lottery], at: Int) {
+  require 0 <= at < lotteries.size, lotteries[at].ticket_count > 0
+
+  spec size = lotteries[at].ticket_count
+
+  claim product_of_sizes(lotteries) / size * size == product_of_sizes(lotteries)
+
+  spec earlier = lotteries[..lotteries.size - 1]
+  if at < earlier.size {
+    size_divides_product(earlier, at)
+    spec factor = max(lotteries[earlier.size].ticket_count, 1)
+    division_is_unique(
+      product_of_sizes(lotteries),
+      size,
+      product_of_sizes(earlier) / size * factor,
+      0,
+    )
+  } else {
+    division_is_unique(product_of_sizes(lotteries), size, product_of_sizes(earlier), 0)
+  }
+}
