@@ -34,7 +34,7 @@ pub fn Lottery.add(edit self, outcome: Size, amount: Count) {
 pub fn Lottery.outcome(self, ticket: Count) -> Size {
   require ticket < @ticket_count
 
-  claim result == holder(@blocks, ticket)
+  claim @gives(ticket, result)
   claim @tickets_for(result) > 0
 
   at = @blocks.partition_point(block => block.end <= ticket)
@@ -55,6 +55,10 @@ pub spec fn Lottery.tickets_for(self, outcome: Int) -> Int {
   proof held_is_bounded(@blocks, outcome)
 
   held(@blocks, outcome)
+}
+
+pub spec fn Lottery.gives(self, ticket: Int, outcome: Int) -> Bool {
+  holder(@blocks, ticket) == outcome
 }
 
 // Each outcome has all of its tickets in a single block.

@@ -42,6 +42,14 @@ pub fn Plan.redraw<Option: Key + Copy + Owned, E>(
 
   claim if succeeds { @has_turnover(result.turnover) }
 
+  // Each member gets a draw of their own, from their own option, and ends where it says.
+  claim before Plan<Option>.draw_destination(drawn_by, from, _) {
+    member = Plan.draw_destination.calls.size
+    identical(drawn_by, self) and member < assignments.size and from == @number(assignments[member])
+  }
+
+  claim if succeeds { @are_drawn(result.assignments) }
+
   claim if fails UnknownOption(_) {
     any option in assignments { not @knows(option) }
   }
@@ -51,6 +59,7 @@ pub fn Plan.redraw<Option: Key + Copy + Owned, E>(
     // The moves so far account for every change among the members that are done.
     invariant next.size == member and are_differences(moves, assignments[..member], next)
     invariant every i, to in next { @allows(assignments[i], to) }
+    invariant @are_drawn(next)
 
     from = @number_of(current) else fail UnknownOption { member }
     to = @draw_destination(from, () => next_bits())
@@ -88,11 +97,30 @@ fn Plan.draw_destination<Option: Key + Copy + Owned, E>(
       }
   }
 
+  // The member goes where one ticket says, which is drawn from their option's whole lottery. None
+  // is drawn if the tickets all say the same.
+  claim tickets.draw.calls.size <= 1
+  claim before tickets.draw(count, _) { count == @lotteries[from].ticket_count }
+  claim if succeeds {
+    if tickets.draw called {
+      any tickets.draw(_, _) returned ticket { @lotteries[from].gives(ticket, result) }
+    } else {
+      @lotteries[from].tickets_for(result) == @lotteries[from].ticket_count
+    }
+  }
+
   lottery = @lotteries[from]
 
   // The old weights put nobody on a new option, but anyone who's there already can stay.
   if lottery.ticket_count == 0 { return from }
   lottery.sure_outcome() else lottery.outcome(tickets.draw(lottery.ticket_count, () => next_bits()))
+}
+
+// The options are the destinations that have been drawn, in order.
+spec fn Plan.are_drawn(self, options: [Option]) -> Bool {
+  draws = Plan.draw_destination.calls
+  draws.size == options.size
+    and every i, option in options { draws[i].result is some(to) and to == @number(option) }
 }
 
 // The option has a weight on at least one side.

@@ -25,19 +25,59 @@ pub fn draw<E>(count: Count, next_bits: fn() -> u64 fails E) -> Count {
   require count >= 1
 
   claim if succeeds {
-    result < count and ticket_for(_, _, count) returned some(result)
+    result < count and last ticket_for(_, _, count) returned some(result)
+  }
+
+  // Each try deals out a fresh value, over the whole span that it was drawn from.
+  claim before ticket_for(value, span, dealt_to) {
+    dealt_to == count
+      and span == (if count > 1 << 64 { 1 << 126 } else { 1 << 64 })
+      and last next_value(count > 1 << 64) returned value
+  }
+
+  // No value is passed over unless it got no ticket.
+  claim before next_value(_) {
+    next_value.calls.size == ticket_for.calls.size
+      and every ticket_for(_) returned found { found is none }
+  }
+
+  claim if succeeds { next_value.calls.size == ticket_for.calls.size }
+  claim if fails and next_value never failed {
+    ticket_for.calls.size == 128 and every ticket_for(_) returned found { found is none }
   }
 
   is_wide = count > word_span
   span = if is_wide { max_count } else { word_span }
-  for _ in 0..max_tries {
-    var value = i128(next_bits())
-    if is_wide { value += i128(next_bits() >> 2) * word_span }
+  for tries in 0..max_tries {
+    invariant next_value.calls.size == tries and ticket_for.calls.size == tries
+    invariant every ticket_for(_) returned found { found is none }
+
+    value = next_value(is_wide, () => next_bits())
     if ticket_for(value, span, count) is some(ticket) { return ticket }
   }
 
   fail StuckBits {}
 }
+
+// Returns 64 random bits, or 126 if is_wide.
+fn next_value<E>(is_wide: Bool, next_bits: fn() -> u64 fails E) -> Count fails E {
+  // Every value comes from exactly one word, or from exactly four pairs of words.
+  claim if succeeds {
+    words = next_word.calls.map(call => Int(call.result else 0))
+    if is_wide {
+      words.size == 2 and result % (1 << 64) == words[0] and result / (1 << 64) == words[1] / 4
+    } else {
+      words.size == 1 and result == words[0]
+    }
+  }
+
+  var value = i128(next_word(() => next_bits()))
+  if is_wide { value += i128(next_word(() => next_bits()) >> 2) * word_span }
+  value
+}
+
+// A claim can't name a parameter's calls, so the caller's bits all come through here.
+fn next_word<E>(next_bits: fn() -> u64 fails E) -> u64 fails E { next_bits() }
 
 // Deals the values below span out to the tickets in rounds. A last round that's incomplete would
 // favor the low tickets, so its values get none.
