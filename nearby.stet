@@ -1,6 +1,7 @@
 // Carries probability over the shortest total distance.
 
-import ./simplex
+import ./costs { Costs }
+import ./simplex { Solution }
 import ./transport { Share, Transfer, are_ordered, is_downhill, received, sent, settles }
 
 // Asks for the distance once for each pair of an option that shrank and one that grew.
@@ -15,12 +16,18 @@ pub fn transfers<E>(shares: [Share], distance: fn(Size, Size) -> Int fails E) ->
 
   supplies = shrunk.map(option => shares[option].surplus())
   demands = grown.map(option => shares[option].shortfall())
-  found = simplex
-    .cheapest(supplies, demands, (from, to) => distance(shrunk[from], grown[to]))
-    .map(cell => Transfer { from: shrunk[cell.from], to: grown[cell.to], amount: cell.amount })
+  costs = Costs.new(shrunk.size, grown.size, (from, to) => distance(shrunk[from], grown[to]))
+  solution = simplex.cheapest(supplies, demands, costs)
+  found = solution.transfers.map(cell => Transfer {
+    from: shrunk[cell.from],
+    to: grown[cell.to],
+    amount: cell.amount,
+  })
 
-  // The solver isn't proved, so this keeps a bug in it from ever skewing the odds.
+  // The solver isn't proved, so these keep a bug in it from ever skewing the odds, or sending
+  // people farther than they need go.
   if not is_settlement(found, shares) { panic("the nearest transfers don't add up") }
+  if not is_cheapest(solution, costs) { panic("the transfers aren't the nearest") }
   found
 }
 
@@ -51,4 +58,35 @@ fn is_settlement(proposed: [Transfer], shares: [Share]) -> Bool {
   }
 
   unsent.all(left => left == 0) and unmet.all(left => left == 0)
+}
+
+// The price never rises by more than the cost, and rises by exactly that along each transfer.
+fn is_cheapest(solution: Solution, costs: Costs) -> Bool {
+  claim if result { has_fair_prices(solution, costs) }
+
+  (lows, highs) = (solution.supply_prices[..], solution.demand_prices[..])
+  if lows.size != costs.supply_count or highs.size != costs.demand_count { return false }
+  for from, low in lows {
+    for to, high in highs {
+      if high - low > costs.between(from, to) { return false }
+    }
+  }
+
+  solution.transfers.all(
+    cell => highs[cell.to] - lows[cell.from] == costs.between(cell.from, cell.to)
+  )
+}
+
+spec fn has_fair_prices(solution: Solution, costs: Costs) -> Bool {
+  (lows, highs) = (solution.supply_prices, solution.demand_prices)
+  lows.size == costs.supply_count
+    and highs.size == costs.demand_count
+    and (every from, low in lows {
+      every to, high in highs { high - low <= costs.between(from, to) }
+    })
+    and every cell in solution.transfers {
+      cell.from < lows.size
+        and cell.to < highs.size
+        and highs[cell.to] - lows[cell.from] == costs.between(cell.from, cell.to)
+    }
 }

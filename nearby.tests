@@ -11,3 +11,21 @@ test "the check refuses a route that's split in two" {
   half = Transfer { from: 0, to: 1, amount: 1 }
   expect not is_settlement([half, half], shares)
 }
+
+// Going straight across costs 1 + 4, and crossing over costs 2 + 2.
+fn is_accepted(routes: [(Size, Size)], supply_prices: [i128], demand_prices: [i128]) -> Bool {
+  costs = Costs.new(2, 2, (from, to) => [[1, 2], [2, 4]][from][to])
+  transfers = routes.map(((from, to)) => Transfer { from, to, amount: 1 })
+  is_cheapest(Solution { transfers, supply_prices, demand_prices }, costs)
+}
+
+test "the check accepts the cheapest transfers, if the prices show it" {
+  expect is_accepted([(0, 1), (1, 0)], [0, -1], [1, 2])
+  expect not is_accepted([(0, 1), (1, 0)], [0, 0], [2, 2])
+  expect not is_accepted([(0, 1), (1, 0)], [0, -1], [1, 1])
+  expect not is_accepted([], [0], [1, 2]) and not is_accepted([], [0, -1], [1])
+}
+
+test "no prices get dearer transfers past the check" {
+  expect not is_accepted([(0, 0), (1, 1)], [0, each(-4..=4)], [each(0..=2), each(-1..=8)])
+}

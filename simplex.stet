@@ -5,6 +5,7 @@
 // supply going through an extra root node, at a ruinous cost. Then it swaps arcs into the tree for
 // as long as one of them lowers the total cost.
 
+import ./costs { Costs }
 import ./tickets { Count }
 import ./transport { Transfer }
 
@@ -25,40 +26,48 @@ type Tree { root: Size, nodes: List<Node>, prices: List<i128>, depths: List<Size
 // An arc outside the tree, and how much the total cost falls for each unit that's sent along it.
 type Shortcut { source: Size, sink: Size, cost: Int, saving: i128 }
 
-// Returns the cheapest way to carry the supplies to the demands. All of those have to be positive,
-// and their totals equal. `cost` is called once for each supply's position with each demand's, and
-// a transfer's `from` and `to` are such positions too.
-pub fn cheapest<E>(
-  supplies: [Count],
-  demands: [Count],
-  cost: fn(Size, Size) -> Int fails E,
-) -> List<Transfer> {
-  // The problem is the same in reverse, and is quicker with the smaller side as the sources.
-  var transfers = if supplies.size <= demands.size {
-    solve(supplies, demands, (from, to) => cost(from, to))
-  } else {
-    solve(demands, supplies, (to, from) => cost(from, to))
-      .map(back => Transfer { from: back.to, to: back.from, amount: back.amount })
-  }
-
-  transfers.sort_by(transfer => (transfer.from, transfer.to))
-  transfers
+// The prices show that the transfers are the cheapest. From a supply to a demand, the price never
+// rises by more than the cost, and along a transfer it rises by exactly that.
+pub data Solution {
+  transfers: List<Transfer>,
+  supply_prices: List<i128>,
+  demand_prices: List<i128>,
 }
 
-fn solve<E>(
-  supplies: [Count],
-  demands: [Count],
-  cost: fn(Size, Size) -> Int fails E,
-) -> List<Transfer> {
-  var costs = List<Int>()
-  costs.reserve(supplies.size * demands.size)
-  for to in 0..demands.size {
-    for from in 0..supplies.size { costs.push(cost(from, to)) }
+// Returns the cheapest way to carry the supplies to the demands. All of those have to be positive,
+// and their totals equal. A transfer's `from` and `to` are positions in those two lists.
+pub fn cheapest(supplies: [Count], demands: [Count], costs: Costs) -> Solution {
+  // The problem is the same in reverse, and is quicker with the smaller side as the sources.
+  var solution = if costs.has_supply_rows() {
+    solve(demands, supplies, costs.cells).reversed()
+  } else {
+    solve(supplies, demands, costs.cells)
   }
 
+  solution.transfers.sort_by(transfer => (transfer.from, transfer.to))
+  solution
+}
+
+fn solve(supplies: [Count], demands: [Count], costs: [Int]) -> Solution {
   var tree = Tree.new(supplies, demands), cursor: Size = 0
   while tree.find_shortcut(costs, edit cursor) is some(shortcut) { tree.pivot(shortcut) }
-  tree.transfers()
+  Solution {
+    transfers: tree.transfers(),
+    supply_prices: List.filled_by(supplies.size, source => tree.price(source)),
+    demand_prices: List.filled_by(demands.size, sink => tree.price(tree.root + 1 + sink)),
+  }
+}
+
+fn Solution.reversed(self) -> Solution {
+  Solution {
+    transfers: @transfers.map(back => Transfer {
+      from: back.to,
+      to: back.from,
+      amount: back.amount,
+    }),
+    supply_prices: @demand_prices.map(price => -price),
+    demand_prices: @supply_prices.map(price => -price),
+  }
 }
 
 fn Tree.new(supplies: [Count], demands: [Count]) -> Tree {

@@ -1,10 +1,16 @@
 import random
 import ./tickets { max_count }
 
+// `costs` has a row for each supply.
+fn transfers_for(supplies: [Count], demands: [Count], costs: [Int]) -> List<Transfer> {
+  table = Costs.new(supplies.size, demands.size, (from, to) => costs[from * demands.size + to])
+  cheapest(supplies, demands, table).transfers
+}
+
 // Checks that the transfers meet the supplies and demands, and that nothing cheaper does. They're
 // the cheapest exactly when no cycle of rerouting has a negative cost, which Floyd-Warshall finds.
 fn expect_cheapest(supplies: [Count], demands: [Count], costs: [Int]) {
-  transfers = cheapest(supplies, demands, (from, to) => costs[from * demands.size + to])
+  transfers = transfers_for(supplies, demands, costs)
   var unsent = copy supplies, unmet = copy demands
   for transfer in transfers {
     unsent[transfer.from] -= transfer.amount
@@ -43,11 +49,11 @@ fn parts(total: Int, count: Int, edit rng: random.Rng) -> List<Count> {
 }
 
 test "the nearest pair is passed over when that's cheaper for everyone" {
-  expect cheapest([1, 1], [1, 1], (from, to) => [[1, 2], [2, 100]][from][to])
+  expect transfers_for([1, 1], [1, 1], [1, 2, 2, 100])
     == [Transfer { from: 0, to: 1, amount: 1 }, Transfer { from: 1, to: 0, amount: 1 }]
 }
 
-test "nothing to carry needs no transfers" { expect cheapest([], [], (_, _) => 0).is_empty() }
+test "nothing to carry needs no transfers" { expect transfers_for([], [], []).is_empty() }
 
 // Small totals and few costs make for many ties and empty arcs, where a simplex could cycle.
 test "no rerouting is cheaper" {
@@ -55,6 +61,16 @@ test "no rerouting is cheaper" {
   (rows, columns) = (rng.between(1, 12), rng.between(1, 12))
   total = max(rows, columns) + each(0, 3, 200)
   spread = each(0, 2, 1000)
+  costs = List.filled_by(rows * columns, _ => rng.between(-spread, spread))
+  expect_cheapest(parts(total, rows, edit rng), parts(total, columns, edit rng), costs)
+}
+
+// Close costs leave the last savings as small as they can be.
+test "no rerouting is cheaper among many options" {
+  var rng = random.new(each(0..6))
+  (rows, columns) = (rng.between(13, 40), rng.between(13, 40))
+  total = max(rows, columns) + each(0, 500)
+  spread = each(3, 30)
   costs = List.filled_by(rows * columns, _ => rng.between(-spread, spread))
   expect_cheapest(parts(total, rows, edit rng), parts(total, columns, edit rng), costs)
 }

@@ -1,3 +1,4 @@
+import random
 import redraw { Plan, Weights }
 import ./cases { Draft, expect_exact, numbered, route_lines, weights_of }
 
@@ -48,6 +49,35 @@ test "no pairing is shorter" (leavers: [Four; 5], places: [Four; 5], distances: 
 
   expect total
     == least_distance(leavers.map(each => Int(each)), places.map(each => Int(each)), distances)
+}
+
+test "a difference of 1 decides the plan, however large the distances are" {
+  sign = each(1, -1)
+  far = sign * (Int.max_value() >> each(0..62))
+  (before, after) = (numbered([1, 1]), numbered([0, 0, 1, 1]))
+  near = each(2, 3)
+  plan =
+    Plan.nearby(before, after, (from, to) => if (from, to) == (0, near) { far - 1 } else { far })
+  expect route_lines(plan) == ["0>{near} 1/2 1", "1>{5 - near} 1/2 1"]
+}
+
+// On a line, with the distance squared, the one shortest plan matches the options in order.
+test "a nearby plan doesn't depend on how the options are listed" (seed: Int) {
+  var rng = random.new(seed)
+  most = Int.max_value() >> rng.between(6, 60)
+  var sources = List.filled_by(rng.between(1, 30), i => (2 * i, rng.between(1, most)))
+  var targets = List.filled_by(rng.between(1, 30), i => (2 * i + 1, rng.between(1, most)))
+  in_order = Plan(Weights<Int>.new(sources), Weights<Int>.new(targets))
+
+  rng.shuffle(edit sources)
+  rng.shuffle(edit targets)
+  scale = 1 << rng.below(50)
+  plan = Plan.nearby(
+    Weights<Int>.new(sources),
+    Weights<Int>.new(targets),
+    (from, to) => scale * (from - to).pow(2),
+  )
+  expect route_lines(plan).sorted() == route_lines(in_order).sorted()
 }
 
 test "a distance is asked for once, and only from a shrinking option to a growing one" {
