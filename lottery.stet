@@ -76,6 +76,13 @@ pub proof fn odds_are_exact(lottery: Lottery, outcome: Int) {
   wins_are_held(lottery.blocks, outcome, lottery.ticket_count)
 }
 
+// No ticket is counted for two outcomes.
+pub proof fn outcomes_share_the_tickets(lottery: Lottery, count: Int) {
+  claim range_list(0, count).sum(outcome => lottery.tickets_for(outcome)) <= lottery.ticket_count
+
+  held_in_all(lottery.blocks, count)
+}
+
 spec fn held(blocks: [Block], outcome: Int) -> Int {
   blocks.sum(block => if block.outcome == outcome { block.end - block.start } else { 0 })
 }
@@ -107,6 +114,29 @@ proof fn held_is_bounded(blocks: [Block], outcome: Int) {
   claim 0 <= held(blocks, outcome) <= end_of(blocks)
 
   if blocks.size > 0 { held_is_bounded(blocks[..blocks.size - 1], outcome) }
+}
+
+proof fn held_in_all(blocks: [Block], count: Int) {
+  require are_contiguous(blocks)
+
+  spec outcomes = range_list(0, count)
+
+  claim outcomes.sum(outcome => held(blocks, outcome)) <= end_of(blocks)
+
+  if blocks.last() is some(last) {
+    spec earlier = blocks[..blocks.size - 1]
+    held_in_all(earlier, count)
+    if last.outcome < count {
+      sum_differs_at(
+        outcomes,
+        last.outcome,
+        outcome => held(earlier, outcome),
+        outcome => held(blocks, outcome),
+      )
+    } else {
+      sum_same(outcomes, outcome => held(earlier, outcome), outcome => held(blocks, outcome))
+    }
+  }
 }
 
 proof fn holder_is_its_block(blocks: [Block], at: Int, ticket: Int) {

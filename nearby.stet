@@ -1,15 +1,47 @@
 // Carries probability over the shortest total distance.
 
 import ./costs { Costs }
+import ./shortest { rise }
 import ./simplex { Solution }
-import ./transport { Share, Transfer, are_ordered, is_downhill, received, sent, settles }
+import ./transport { Share, Transfer, are_ordered, can_move, is_downhill, received, sent, settles }
+
+// `prices` has one for each option, and shows that no other transfers are shorter.
+pub data Nearest { transfers: List<Transfer>, prices: ProofOnly<List<i128>> }
 
 // Asks for the distance once for each pair of an option that shrank and one that grew.
-pub fn transfers<E>(shares: [Share], distance: fn(Size, Size) -> Int fails E) -> List<Transfer> {
-  claim if succeeds { settles(result, shares) and are_ordered(result) }
+pub fn transfers<E>(shares: [Share], distance: fn(Size, Size) -> Int fails E) -> Nearest {
+  claim if succeeds {
+    settles(result.transfers, shares) and are_ordered(result.transfers)
+  }
+
+  claim if succeeds {
+    every from in 0..shares.size {
+      every to in 0..shares.size {
+        if can_move(shares, from, to) {
+          distance(from, to) returns length and result.is_priced(from, to, length)
+        }
+      }
+    }
+  }
 
   var shrunk = List<Size>(), grown = List<Size>()
+  spec var places = List<Int>()
   for option, share in shares {
+    // An option's place is its position in whichever of the two lists it's in.
+    invariant places.size == option and every i, place in places {
+      (if shares[i].after < shares[i].before { shrunk.get(place) == i })
+        and (if shares[i].after > shares[i].before { grown.get(place) == i })
+    }
+
+    invariant every place, i in shrunk {
+      i < option and shares[i].after < shares[i].before and places[i] == place
+    }
+
+    invariant every place, i in grown {
+      i < option and shares[i].after > shares[i].before and places[i] == place
+    }
+
+    spec places = places + [if share.after < share.before { shrunk.size } else { grown.size }]
     if share.after < share.before { shrunk.push(option) }
     if share.after > share.before { grown.push(option) }
   }
@@ -28,7 +60,35 @@ pub fn transfers<E>(shares: [Share], distance: fn(Size, Size) -> Int fails E) ->
   // people farther than they need go.
   if not is_settlement(found, shares) { panic("the nearest transfers don't add up") }
   if not is_cheapest(solution, costs) { panic("the transfers aren't the nearest") }
-  found
+  spec prices = range_list(0, shares.size).map(i => {
+    side = if shares[i].after < shares[i].before {
+      solution.supply_prices
+    } else {
+      solution.demand_prices
+    }
+
+    side.get(places[i]) else 0
+  })
+
+  prove every from in 0..shares.size {
+    every to in 0..shares.size {
+      if can_move(shares, from, to) {
+        (distance(from, to) returns length and length == costs.between(places[from], places[to]))
+          and rise(prices, from, to)
+            == solution.demand_prices[places[to]] - solution.supply_prices[places[from]]
+      }
+    }
+  }
+
+  Nearest { transfers: found, prices: proof_only(prices) }
+}
+
+// Between these two options, the price rises by no more than the distance, and by exactly that if a
+// transfer leads there.
+pub spec fn Nearest.is_priced(self, from: Int, to: Int, distance: Int) -> Bool {
+  rise(@prices, from, to) <= distance and every transfer in @transfers {
+    if transfer.from == from and transfer.to == to { rise(@prices, from, to) == distance }
+  }
 }
 
 fn is_settlement(proposed: [Transfer], shares: [Share]) -> Bool {

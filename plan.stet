@@ -2,12 +2,13 @@
 
 part expected, moves, routes
 
-import ./coupling { arrivals, is_coupling, is_maximal, staying }
+import ./coupling { arrivals, is_coupling, is_maximal, only_follows, staying }
 import ./fraction { Fraction, adds_over_whole, expands }
 import ./lottery { Lottery }
 import ./nearby
+import ./shortest { nothing_is_shorter, travel }
 import ./tickets { Count }
-import ./transport { Share, has_equal_totals }
+import ./transport { Share, can_move, has_equal_totals }
 import ./weights { Weights }
 
 // An option's position in `shares` is its number in the lotteries.
@@ -46,12 +47,33 @@ pub fn Plan.nearby<Option: Key + Copy + Owned, E>(
 ) -> Plan<Option> fails E {
   claim if succeeds { result.is_between(before, after) }
 
+  // The plan is the shortest by any table that agrees with `distance` wherever a member could move.
+  claim every table: Map<(Option, Option), Int> {
+    if succeeds
+        and (every from, source in result.shares {
+          every to, target in result.shares {
+            if source.after < source.before and target.after > target.before {
+              distance(from, to) returns length and length == (table.get((from, to)) else 0)
+            }
+          }
+        }) {
+      result.is_shortest(table)
+    }
+  }
+
   shares = common_shares(before, after)
   numbered = shares.values()
-  transfers =
+  nearest =
     nearby.transfers(numbered, (from, to) => distance(shares.key_at(from), shares.key_at(to)))
-  lotteries = coupling.build(numbered, transfers)
-  Plan { shares, lotteries, ticket_count: i128(before.total) * after.total }
+  lotteries = coupling.build(numbered, nearest.transfers)
+  plan = Plan { shares, lotteries, ticket_count: i128(before.total) * after.total }
+  prove every table: Map<(Option, Option), Int> {
+    if plan.is_priced(nearest, table) { plan.is_shortest(table) }
+  } by {
+    priced_is_shortest(plan, nearest, table)
+  }
+
+  plan
 }
 
 // Returns the share of members that's expected to move, if they follow the old weights. This is the
@@ -154,6 +176,63 @@ spec fn option_order<Option: Key + Copy + Owned>(
 ) -> [Option] {
   before.by_option.keys()
     + after.by_option.keys().filter(option => not before.by_option.has(option))
+}
+
+// No other way to deal out the tickets moves as few members over a shorter distance.
+pub spec fn Plan.is_shortest(self, table: Map<(Option, Option), Int>) -> Bool {
+  every other: List<Lottery> {
+    if is_coupling(other, @shares.values()) and staying(other) >= staying(@lotteries) {
+      travel(@lotteries, (from, to) => looked_up(table, @shares, from, to))
+        <= travel(other, (from, to) => looked_up(table, @shares, from, to))
+    }
+  }
+}
+
+spec fn Plan.is_priced(self, nearest: nearby.Nearest, table: Map<(Option, Option), Int>) -> Bool {
+  every from in 0..@shares.size {
+    every to in 0..@shares.size {
+      if can_move(@shares.values(), from, to) {
+        nearest.is_priced(from, to, looked_up(table, @shares, from, to))
+      }
+    }
+  }
+}
+
+proof fn priced_is_shortest<Option: Key + Copy + Owned>(
+  plan: Plan<Option>,
+  nearest: nearby.Nearest,
+  table: Map<(Option, Option), Int>,
+) {
+  require has_equal_totals(plan.shares.values()), only_follows(plan.lotteries, nearest.transfers)
+  require plan.is_priced(nearest, table)
+
+  claim plan.is_shortest(table)
+
+  prove every other: List<Lottery> {
+    if is_coupling(other, plan.shares.values()) and staying(other) >= staying(plan.lotteries) {
+      travel(plan.lotteries, (from, to) => looked_up(table, plan.shares, from, to))
+        <= travel(other, (from, to) => looked_up(table, plan.shares, from, to))
+    }
+  } by {
+    nothing_is_shorter(
+      plan.lotteries,
+      other,
+      plan.shares.values(),
+      nearest.prices,
+      (from, to) => looked_up(table, plan.shares, from, to),
+    )
+  }
+}
+
+// The distance between two options, by their numbers.
+spec fn looked_up<Option: Key + Copy + Owned>(
+  table: Map<(Option, Option), Int>,
+  shares: Map<Option, Share>,
+  from: Int,
+  to: Int,
+) -> Int {
+  if not (0 <= from < shares.size and 0 <= to < shares.size) { return 0 }
+  table.get((shares.key_at(from), shares.key_at(to))) else 0
 }
 
 // The fraction is the share of the plan's tickets that don't leave a member where they are.

@@ -77,5 +77,16 @@ pub fn plan_and_redraw(
   chosen.redraw(assignments, () => rng.next())
 }
 
+// No plan that moves as few members has a shorter expected distance.
+pub fn plan_nearby(
+  before: Weights<Int>,
+  after: Weights<Int>,
+  distances: Map<(Int, Int), Int>,
+) -> Plan<Int> {
+  claim result.is_between(before, after) and result.is_shortest(distances)
+
+  Plan.nearby(before, after, (from, to) => distances.get((from, to)) else 0)
+}
+
 // A generic function's claims are only proved if something calls it.
 pub fn weigh(pairs: [(Int, Int)]) -> Weights<Int> { Weights<Int>.new(pairs) }

@@ -76,12 +76,16 @@ pub spec fn are_ordered(transfers: [Transfer]) -> Bool {
   }
 }
 
-// The transfer leads from an option that shrank to one that grew.
 pub spec fn is_downhill(transfer: Transfer, shares: [Share]) -> Bool {
-  transfer.from < shares.size
-    and shares[transfer.from].after < shares[transfer.from].before
-    and transfer.to < shares.size
-    and shares[transfer.to].after > shares[transfer.to].before
+  can_move(shares, transfer.from, transfer.to)
+}
+
+// The first option shrank, and the second grew.
+pub spec fn can_move(shares: [Share], from: Int, to: Int) -> Bool {
+  0 <= from < shares.size
+    and shares[from].after < shares[from].before
+    and 0 <= to < shares.size
+    and shares[to].after > shares[to].before
 }
 
 pub spec fn sent(transfers: [Transfer], from: Int) -> Int {
