@@ -7,6 +7,7 @@ part of plan
 // members, so the time can be quadratic in the number of those.
 pub fn Plan.expected_moves(self, assignments: [Option]) -> Fraction fails UnknownOption {
   claim succeeds == every option in assignments { @knows(option) }
+  claim if fails UnknownOption(refusal) { @is_first_unknown(assignments, refusal.member) }
   claim if succeeds {
     result.equals(assignments.sum(option => @chance_of_leaving(option)), @whole())
   }

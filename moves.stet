@@ -50,9 +50,8 @@ pub fn Plan.redraw<Option: Key + Copy + Owned, E>(
 
   claim if succeeds { @are_drawn(result.assignments) }
 
-  claim if fails UnknownOption(_) {
-    any option in assignments { not @knows(option) }
-  }
+  claim if fails UnknownOption(refusal) { @is_first_unknown(assignments, refusal.member) }
+  claim if fails StuckBits(_) and tickets.next_word never failed { tickets.draw failed _ }
 
   var next = List<Option>(), moves = List<Move<Option>>()
   for member, current in assignments {
@@ -60,6 +59,7 @@ pub fn Plan.redraw<Option: Key + Copy + Owned, E>(
     invariant next.size == member and are_differences(moves, assignments[..member], next)
     invariant every i, to in next { @allows(assignments[i], to) }
     invariant @are_drawn(next)
+    invariant every done in assignments[..member] { @knows(done) }
 
     from = @number_of(current) else fail UnknownOption { member }
     to = @draw_destination(from, () => next_bits())
@@ -126,6 +126,12 @@ spec fn Plan.are_drawn(self, options: [Option]) -> Bool {
 // The option has a weight on at least one side.
 pub spec fn Plan.knows(self, option: Option) -> Bool {
   share_of(@shares, option).before > 0 or share_of(@shares, option).after > 0
+}
+
+spec fn Plan.is_first_unknown(self, assignments: [Option], member: Int) -> Bool {
+  0 <= member < assignments.size
+    and not @knows(assignments[member])
+    and every earlier in assignments[..member] { @knows(earlier) }
 }
 
 // A member ends on an option that has a new weight, and only moves from one that shrank to one that

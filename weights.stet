@@ -37,6 +37,20 @@ pub fn Weights.new(pairs: [(Option, Int)]) -> Weights<Option> fails WeightsError
       }
   }
 
+  // A refusal gives a true reason.
+  claim if fails :negative(at) { 0 <= at < pairs.size and pairs[at].1 < 0 }
+  claim if fails :repeated(at) {
+    0 <= at < pairs.size and any i in 0..at { pairs[i].0 == pairs[at].0 }
+  }
+
+  claim if fails :no_positive_weight {
+    every pair in pairs { pair.1 == 0 }
+  }
+
+  claim if fails :total_too_large {
+    any end in 0..=pairs.size { pairs[..end].sum(pair => pair.1) > Int.max_value() }
+  }
+
   // A weight of 0 leaves no trace, not even in the order.
   claim if succeeds { result.by_option.keys() == weighted_options(pairs) }
 
