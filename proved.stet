@@ -3,6 +3,7 @@
 
 import random
 import ./plan { Plan, Redrawn, are_differences, lost_share, turnover_is_the_lost_share }
+import ./tickets
 import ./weights { Weights }
 
 // Out of `before.total * after.total` equally likely tickets, each option starts with exactly its
@@ -67,6 +68,19 @@ pub fn plan_and_redraw(
     any option in assignments { before.weight(option) == 0 and after.weight(option) == 0 }
   }
 
+  // Each value that's dealt to a ticket is made from the caller's latest word, or their latest two.
+  claim before tickets.ticket_for(value, span, _) {
+    words = fresh_word.calls
+    if span == 1 << 64 {
+      words.size >= 1 and words[words.size - 1].result is some(word) and value == word
+    } else {
+      words.size >= 2
+        and words[words.size - 2].result is some(low)
+        and words[words.size - 1].result is some(high)
+        and value == low + high / 4 * (1 << 64)
+    }
+  }
+
   chosen = if distances is some(table) {
     Plan.nearby(before, after, (from, to) => table[(from, to)])
   } else {
@@ -74,8 +88,10 @@ pub fn plan_and_redraw(
   }
 
   proof turnover_is_the_lost_share(chosen, before, after)
-  chosen.redraw(assignments, () => rng.next())
+  chosen.redraw(assignments, () => fresh_word(edit rng))
 }
+
+fn fresh_word(edit rng: random.Rng) -> u64 { rng.next() }
 
 // No plan that moves as few members has a shorter expected distance.
 pub fn plan_nearby(
