@@ -2,22 +2,24 @@
 
 part expected, moves, routes
 
-import ./coupling { arrivals, is_coupling, is_maximal, only_follows, staying }
+import ./coupling { arrivals, is_coupling, is_maximal, staying }
 import ./fraction { Fraction, adds_over_whole, expands }
 import ./lottery { Lottery }
 import ./nearby
-import ./shortest { nothing_is_shorter, travel }
+import ./shortest { nothing_is_shorter, rise, travel }
 import ./tickets { Count }
 import ./transport { Share, can_move, has_equal_totals }
 import ./weights { Weights }
 
-// An option's position in `shares` is its number in the lotteries.
+// An option's position in `shares` is its number in the lotteries. Only a nearby plan has prices,
+// which show that it's the shortest.
 pub type Plan<Option: Key + Copy + Owned> {
   shares: Map<Option, Share>,
   lotteries: List<Lottery>,
   ticket_count: Count,
+  prices: ProofOnly<List<i128>> = proof_only([]),
 } where ticket_count >= 1
-  claim @ticket_count == old_tickets(@shares)
+  claim @ticket_count == old_tickets(@shares) and has_equal_totals(@shares.values())
   claim is_coupling(@lotteries, @shares.values()) and is_maximal(@lotteries, @shares.values())
   claim every lottery in @lotteries { lottery.has_one_block_each() }
 
@@ -47,17 +49,16 @@ pub fn Plan.nearby<Option: Key + Copy + Owned, E>(
 ) -> Plan<Option> fails E {
   claim if succeeds { result.is_between(before, after) }
 
-  // The plan is the shortest by any table that agrees with `distance` wherever a member could move.
-  claim every table: Map<(Option, Option), Int> {
-    if succeeds
-        and (every from, source in result.shares {
-          every to, target in result.shares {
-            if source.after < source.before and target.after > target.before {
-              distance(from, to) returns length and length == (table.get((from, to)) else 0)
-            }
-          }
-        }) {
-      result.is_shortest(table)
+  // `priced_is_shortest` goes on from here. It isn't cited here, since every program that calls
+  // this function would then have to prove it again.
+  claim if succeeds {
+    every from in 0..result.shares.size {
+      every to in 0..result.shares.size {
+        if can_move(result.shares.values(), from, to) {
+          distance(result.shares.key_at(from), result.shares.key_at(to)) returns length
+            and result.is_priced(from, to, length)
+        }
+      }
     }
   }
 
@@ -66,14 +67,7 @@ pub fn Plan.nearby<Option: Key + Copy + Owned, E>(
   nearest =
     nearby.transfers(numbered, (from, to) => distance(shares.key_at(from), shares.key_at(to)))
   lotteries = coupling.build(numbered, nearest.transfers)
-  plan = Plan { shares, lotteries, ticket_count: i128(before.total) * after.total }
-  prove every table: Map<(Option, Option), Int> {
-    if plan.is_priced(nearest, table) { plan.is_shortest(table) }
-  } by {
-    priced_is_shortest(plan, nearest, table)
-  }
-
-  plan
+  Plan { shares, lotteries, ticket_count: i128(before.total) * after.total, prices: nearest.prices }
 }
 
 // Returns the share of members that's expected to move, if they follow the old weights. This is the
@@ -188,23 +182,29 @@ pub spec fn Plan.is_shortest(self, table: Map<(Option, Option), Int>) -> Bool {
   }
 }
 
-spec fn Plan.is_priced(self, nearest: nearby.Nearest, table: Map<(Option, Option), Int>) -> Bool {
+// Between these two options, the price rises by no more than the distance, and by exactly that if
+// any ticket leads there.
+spec fn Plan.is_priced(self, from: Int, to: Int, distance: Int) -> Bool {
+  0 <= from < @lotteries.size
+    and rise(@prices, from, to) <= distance
+    and (@lotteries[from].tickets_for(to) == 0 or rise(@prices, from, to) == distance)
+}
+
+pub spec fn Plan.has_prices(self, table: Map<(Option, Option), Int>) -> Bool {
   every from in 0..@shares.size {
     every to in 0..@shares.size {
       if can_move(@shares.values(), from, to) {
-        nearest.is_priced(from, to, looked_up(table, @shares, from, to))
+        @is_priced(from, to, looked_up(table, @shares, from, to))
       }
     }
   }
 }
 
-proof fn priced_is_shortest<Option: Key + Copy + Owned>(
+pub proof fn priced_is_shortest<Option: Key + Copy + Owned>(
   plan: Plan<Option>,
-  nearest: nearby.Nearest,
   table: Map<(Option, Option), Int>,
 ) {
-  require has_equal_totals(plan.shares.values()), only_follows(plan.lotteries, nearest.transfers)
-  require plan.is_priced(nearest, table)
+  require plan.has_prices(table)
 
   claim plan.is_shortest(table)
 
@@ -218,7 +218,7 @@ proof fn priced_is_shortest<Option: Key + Copy + Owned>(
       plan.lotteries,
       other,
       plan.shares.values(),
-      nearest.prices,
+      plan.prices,
       (from, to) => looked_up(table, plan.shares, from, to),
     )
   }

@@ -2,7 +2,9 @@
 // for its proofs, and users can't import it.
 
 import random
-import ./plan { Plan, Redrawn, are_differences, lost_share, turnover_is_the_lost_share }
+import ./plan {
+  Plan, Redrawn, are_differences, lost_share, priced_is_shortest, turnover_is_the_lost_share,
+}
 import ./tickets
 import ./weights { Weights }
 
@@ -101,7 +103,9 @@ pub fn plan_nearby(
 ) -> Plan<Int> {
   claim result.is_between(before, after) and result.is_shortest(distances)
 
-  Plan.nearby(before, after, (from, to) => distances.get((from, to)) else 0)
+  chosen = Plan.nearby(before, after, (from, to) => distances.get((from, to)) else 0)
+  proof priced_is_shortest(chosen, distances)
+  chosen
 }
 
 // A generic function's claims are only proved if something calls it.
