@@ -39,10 +39,27 @@ fn check_nearby(old_count: Size, new_count: Size, edit rng: random.Rng) {
   if nearby.routes() != Plan(before, after).routes() { fail Mismatch { what: "nearby routes" } }
 }
 
+// Each source has one target that's nearer by 1 than all the rest, so it has to send everyone
+// there.
+fn check_close_distances(count: Size, far: Int, edit rng: random.Rng) {
+  var nearest = List.filled_by(count, i => count + i)
+  rng.shuffle(edit nearest)
+  before = random_weights(0, count, edit rng)
+  after = Weights<Int>.new(List.filled_by(count, i => (nearest[i], Int(before.weight(i)))).sorted())
+  plan = Plan.nearby(before, after, (from, to) => if to == nearest[from] { far - 1 } else { far })
+  if plan.routes().any(route => route.to != nearest[route.from]) {
+    fail Mismatch { what: "routes among close distances" }
+  }
+}
+
 fn main() {
   var rng = random.new(1)
   check_many_members(edit rng)
   for (old_count, new_count) in [(1000, 1000), (5, 20_000), (20_000, 5)] {
     check_nearby(old_count, new_count, edit rng)
+  }
+
+  for far in [Int.min_value() + 1, 1, Int.max_value()] {
+    check_close_distances(1000, far, edit rng)
   }
 }
