@@ -19,8 +19,6 @@ pub fn build(shares: [Share], transfers: [Transfer]) -> List<Lottery> {
       }
     }
 
-    invariant every lottery in lotteries { lottery.has_one_block_each() }
-
     var lottery = Lottery.new()
     lottery.add(option, min(share.before, share.after))
     lotteries.push(lottery)
@@ -35,7 +33,6 @@ pub fn build(shares: [Share], transfers: [Transfer]) -> List<Lottery> {
       arrivals(lotteries, i) == kept(share) + received(transfers[..at], i)
     }
 
-    invariant every lottery in lotteries { lottery.has_one_block_each() }
     invariant only_follows(lotteries, transfers[..at])
 
     prove lotteries[transfer.from].tickets_for(transfer.to) == 0

@@ -61,7 +61,6 @@ fn Plan.moves_from(self, number: Size, count: Size) -> Fraction {
   chance = Fraction(share.surplus(), share.before)
   proof size_divides_product(@lotteries, number)
   prove share.before == @lotteries[number].ticket_count
-  prove @leaving(number) == share.surplus() * (@whole() / share.before)
   proof expands(chance, share.surplus(), share.before, @leaving(number), @whole())
   chance.times(count)
 }
@@ -97,16 +96,5 @@ proof fn size_divides_product(lotteries: [Lottery], at: Int) {
   claim product_of_sizes(lotteries) / size * size == product_of_sizes(lotteries)
 
   spec earlier = lotteries[..lotteries.size - 1]
-  if at < earlier.size {
-    size_divides_product(earlier, at)
-    spec factor = max(lotteries[earlier.size].ticket_count, 1)
-    division_is_unique(
-      product_of_sizes(lotteries),
-      size,
-      product_of_sizes(earlier) / size * factor,
-      0,
-    )
-  } else {
-    division_is_unique(product_of_sizes(lotteries), size, product_of_sizes(earlier), 0)
-  }
+  if at < earlier.size { size_divides_product(earlier, at) }
 }

@@ -84,10 +84,6 @@ pub proof fn expands(fraction: Fraction, top: Int, bottom: Int, part: Int, whole
   require whole / bottom * bottom == whole, part == top * (whole / bottom)
 
   claim fraction.equals(part, whole)
-
-  multiply_both_sides(fraction.top() * bottom, top * fraction.bottom(), whole / bottom)
-  multiply_both_sides(whole / bottom * bottom, whole, fraction.top())
-  multiply_both_sides(part, top * (whole / bottom), fraction.bottom())
 }
 
 // Two fractions of the same whole add up as their tops do.
@@ -105,15 +101,6 @@ pub proof fn adds_over_whole(
 
   spec both = first.bottom() * second.bottom()
   spec crossed = first.top() * second.bottom() + second.top() * first.bottom()
-  multiply_both_sides(first.top() * whole, a * first.bottom(), second.bottom())
-  multiply_both_sides(second.top() * whole, b * second.bottom(), first.bottom())
   multiply_both_sides(sum.top() * both, crossed * sum.bottom(), whole)
   multiply_both_sides(crossed * whole, (a + b) * both, sum.bottom())
-  cancels(sum.top() * whole, (a + b) * sum.bottom(), both)
-}
-
-proof fn cancels(a: Int, b: Int, factor: Int) {
-  require a * factor == b * factor, factor > 0
-
-  claim a == b
 }

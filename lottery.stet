@@ -133,8 +133,6 @@ proof fn held_in_all(blocks: [Block], count: Int) {
         outcome => held(earlier, outcome),
         outcome => held(blocks, outcome),
       )
-    } else {
-      sum_same(outcomes, outcome => held(earlier, outcome), outcome => held(blocks, outcome))
     }
   }
 }

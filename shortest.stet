@@ -14,6 +14,7 @@ pub spec fn travel(lotteries: [Lottery], distance: fn(Int, Int) -> Int) -> Int {
   options.sum(from => options.sum(to => leaving(lotteries, from, to) * distance(from, to)))
 }
 
+// No coupling that keeps as many tickets in place travels less than one that has such prices.
 pub proof fn nothing_is_shorter(
   best: [Lottery],
   other: [Lottery],
@@ -56,17 +57,8 @@ pub proof fn nothing_is_shorter(
       flow(other, from, to) * rise(prices, from, to)
         <= leaving(other, from, to) * distance(from, to)
     } by {
-      if leaving(other, from, to) > 0 {
-        only_moves_downhill(other, shares, from, to)
-        mul_monotonic(rise(prices, from, to), distance(from, to), flow(other, from, to))
-      }
+      if leaving(other, from, to) > 0 { only_moves_downhill(other, shares, from, to) }
     }
-
-    sum_le(
-      options,
-      to => flow(other, from, to) * rise(prices, from, to),
-      to => leaving(other, from, to) * distance(from, to),
-    )
   }
 
   prove travel(best, distance) == options.sum(from => rise_from(best, prices, from))
@@ -103,12 +95,11 @@ spec fn keeps_all(lotteries: [Lottery], shares: [Share]) -> Bool {
   every i, share in shares { flow(lotteries, i, i) == min(share.before, share.after) }
 }
 
+// Keeping as many in all means keeping as many on each option.
 proof fn keeps_all_it_can(best: [Lottery], other: [Lottery], shares: [Share]) {
   require is_maximal(best, shares), is_coupling(other, shares), staying(other) >= staying(best)
 
   claim keeps_all(other, shares)
-
-  prove every i in 0..shares.size { flow(other, i, i) <= flow(best, i, i) }
 
   equal_terms(shares.size, i => flow(other, i, i), i => flow(best, i, i))
 }
@@ -159,6 +150,7 @@ proof fn flows_add_up(lotteries: [Lottery], shares: [Share]) {
   )
 }
 
+// The total rise depends on the shares alone, and not on the coupling.
 proof fn rise_is_fixed(lotteries: [Lottery], shares: [Share], prices: [i128]) {
   require is_coupling(lotteries, shares), has_equal_totals(shares)
 

@@ -50,7 +50,6 @@ pub fn draw<E>(count: Count, next_bits: fn() -> u64 fails E) -> Count {
   span = if is_wide { max_count } else { word_span }
   for tries in 0..max_tries {
     invariant next_value.calls.size == tries and ticket_for.calls.size == tries
-    invariant every ticket_for(_) returned found { found is none }
 
     value = next_value(is_wide, () => next_bits())
     if ticket_for(value, span, count) is some(ticket) { return ticket }
