@@ -83,6 +83,9 @@ pub fn plan_and_redraw(
     }
   }
 
+  // No word is used twice, and none is skipped.
+  claim before tickets.ticket_for(_, _, _) { fresh_word.calls.size == tickets.next_word.calls.size }
+
   chosen = if distances is some(table) {
     Plan.nearby(before, after, (from, to) => table[(from, to)])
   } else {
