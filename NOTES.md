@@ -17,4 +17,5 @@
 ## Other rules
 - A redraw takes bits only for members whose next option is in doubt, in their order. So the same plan, assignments and bits give the same result, in one call or in batches.
 - `Plan.nearby` asks for each distance once, in no promised order, and only from an option that shrank to one that grew. A distance may be negative, or differ by direction.
+- An option that's listed twice is refused, even if one of its weights is 0. `Weights.by_option` has only the options whose weight is positive.
 - If several nearby plans are equally short, the order of the options (the same order as in `Plan`) decides which one is built.

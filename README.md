@@ -63,16 +63,27 @@ A nearby plan needs 8 bytes for each pair of an option that shrank and one that 
 A plan gives each option a lottery of numbered tickets, and a member goes where their ticket says. These hold for all weights, and proved.stet has the main claims. They're checked with Ints as options.
 
 - With equally likely tickets, assignments that followed the old weights follow the new ones exactly.
+- Each member whose next option is in doubt draws one ticket, from the whole of their own option's lottery, and goes where it says. The ticket is made from words of `next_bits`, and just as many words lead to each ticket as to any other.
 - Each option keeps the smaller of its old and new shares, and no plan could keep more.
 - Whatever the bits are, nobody leaves an option whose share stayed level or grew, and scaling all the weights moves nobody.
 - Everybody leaves an option that was removed, and nobody is sent to one.
 - The moves are exactly the differences between the old and new assignments, in order.
-- Weights and members are refused only for the reasons above, and `Plan(before, after)` always returns.
+- The turnover, from a plan or a redraw, is the share that the options lose between them.
+- `routes` lists each way to move once, and nothing else, with its exact share and chance. `expected_moves` is the sum of each member's chance of leaving.
+- A weight of 0 leaves no trace in a `Weights`.
+- Weights and members are refused only for the reasons above, and the position in a refusal is one that's at fault. `Plan(before, after)` always returns.
 
-**Checked on every call:** the solver behind `Plan.nearby` isn't proved. A proved check confirms that its answer adds up, or else the call panics, so the rules above cover nearby plans too.
+The proofs take it that your bits are random and fresh, and they rely on the claims of std and `big`.
+
+**Checked on every call,** which panics if the check fails:
+- The solver behind `Plan.nearby` isn't proved. One proved check confirms that its answer adds up, so the rules above cover nearby plans too. Another tests the solver's prices against every distance. It's proved that if those pass, no way of dealing out the tickets moves as few members over a shorter distance. That proof is for a `distance` that only looks its answers up.
+- The greatest common divisor in `big` isn't proved, so each division by one is checked to leave no remainder. A fraction's value rests on that.
 
 **Only tested:**
-- That a redraw picks each ticket equally often. The arithmetic that turns a number into a ticket is proved fair, but not the code that feeds it bits and passes the ticket on.
-- That a nearby plan is the shortest, against brute force and a search for cheaper reroutings, and that its solver ends.
-- The fractions in `turnover`, `expected_moves` and `routes`, against counts from drawing every ticket once.
-- That the other calls never panic. Their claims are about the calls that return.
+- That the solver ends, and passes its checks. Its answers are also compared with brute force, and with a search for cheaper reroutings.
+- That `Plan(before, after)` fills the options in order, and that `Plan.nearby` asks for each distance just once.
+- That fractions are in lowest terms, and how they print and convert to floats.
+- That batches give the same result as one call.
+- That the calls other than `Plan(before, after)` never panic. Their claims are about the calls that return.
+
+tests/model.tests also compares redraws and their fractions with a plain version, on weights of 1 to 60 bits.
