@@ -40,7 +40,56 @@ fn check_sorted_options(edit rng: random.Rng) {
   expect_as_quick("sorted options", () => time_merging(sorted), () => time_merging(shuffled))
 }
 
+// Orders in which a caller may list options that lie along a line.
+type Listing = ascending | descending | outside_in | inside_out | two_runs | shuffled
+
+fn Listing.points(self, count: Size, edit rng: random.Rng) -> List<Int> {
+  var points = List.filled_by(count, i => i)
+  match self {
+    :ascending => {}
+    :descending => points.reverse()
+    :outside_in => points.sort_by(point => -(2 * point - count).abs())
+    :inside_out => points.sort_by(point => (2 * point - count).abs())
+    :two_runs => points.sort_by(point => point % 2)
+    :shuffled => rng.shuffle(edit points)
+  }
+
+  points
+}
+
+// A few hubs that either take over from many options on a line, or give way to them.
+data Change { hubs: List<(Int, Int)>, hubs_close: Bool, power: Size }
+
+fn Change.time(self, points: [Int]) -> Duration {
+  few = Weights<Int>.new(@hubs)
+  many = Weights<Int>.new(points.map(point => (point, 1)))
+  (before, after) = if @hubs_close { (few, many) } else { (many, few) }
+  start = Clock.monotonic()
+  plan = Plan.nearby(before, after, (from, to) => (from - to).abs().pow(@power))
+  took = Clock.monotonic() - start
+  if plan.routes().size < points.size { panic("every point has a route") }
+  took
+}
+
+// The order of the options says nothing about the problem, so it shouldn't decide the time.
+fn check_listings(edit rng: random.Rng) {
+  count = 40_000
+  for hubs_close in [false, true] {
+    for power in 1..=2 {
+      hubs = [(-1, rng.between(1, 9)), (count, rng.between(20, 90))]
+      change = Change { hubs, hubs_close, power }
+      shuffled = Listing.shuffled.points(count, edit rng)
+      for listing in Listing.all {
+        points = listing.points(count, edit rng)
+        what = "{listing} options, {change}"
+        expect_as_quick(what, () => change.time(points), () => change.time(shuffled))
+      }
+    }
+  }
+}
+
 fn main() {
   var rng = random.new(1)
+  check_listings(edit rng)
   check_sorted_options(edit rng)
 }
