@@ -1,5 +1,6 @@
 // Carries probability over the shortest total distance.
 
+import random
 import ./costs { Costs }
 import ./shortest { rise }
 import ./simplex { Solution }
@@ -24,37 +25,21 @@ pub fn transfers<E>(shares: [Share], distance: fn(Size, Size) -> Int fails E) ->
     }
   }
 
-  var shrunk = List<Size>(), grown = List<Size>()
-  spec var places = List<Int>()
-  for option, share in shares {
-    // An option's place is its position in whichever of the two lists it's in.
-    invariant places.size == option and every i, place in places {
-      (if shares[i].after < shares[i].before { shrunk.get(place) == i })
-        and (if shares[i].after > shares[i].before { grown.get(place) == i })
-    }
+  (shrunk, grown) = sides(shares)
 
-    invariant every place, i in shrunk {
-      i < option and shares[i].after < shares[i].before and places[i] == place
-    }
-
-    invariant every place, i in grown {
-      i < option and shares[i].after > shares[i].before and places[i] == place
-    }
-
-    spec places = places + [if share.after < share.before { shrunk.size } else { grown.size }]
-    if share.after < share.before { shrunk.push(option) }
-    if share.after > share.before { grown.push(option) }
-  }
-
+  // An option's place is its position in whichever of the two lists it's in.
+  spec places = range_list(0, shares.size).map(i => shrunk.find(i) else (grown.find(i) else 0))
   supplies = shrunk.map(option => shares[option].surplus())
   demands = grown.map(option => shares[option].shortfall())
   costs = Costs.new(shrunk.size, grown.size, (from, to) => distance(shrunk[from], grown[to]))
   solution = simplex.cheapest(supplies, demands, costs)
-  found = solution.transfers.map(cell => Transfer {
+  var found = solution.transfers.map(cell => Transfer {
     from: shrunk[cell.from],
     to: grown[cell.to],
     amount: cell.amount,
   })
+
+  found.sort_by(transfer => (transfer.from, transfer.to))
 
   // The solver isn't proved, so these keep a bug in it from ever skewing the odds, or sending
   // people farther than they need go.
@@ -81,6 +66,36 @@ pub fn transfers<E>(shares: [Share], distance: fn(Size, Size) -> Int fails E) ->
   }
 
   Nearest { transfers: found, prices: proof_only(prices) }
+}
+
+// Returns the options that shrank and the ones that grew, in an order that suits the solver.
+//
+// It searches the longer list over and over, for options that it could serve more cheaply. Callers
+// often list options by position, which would put those side by side, and each search would read
+// nearly all the rest to reach them. So that list is shuffled, in the same way every time.
+fn sides(shares: [Share]) -> (List<Size>, List<Size>) {
+  claim lists_once(result.0, shares, share => share.after < share.before)
+  claim lists_once(result.1, shares, share => share.after > share.before)
+
+  var shrunk = List<Size>(), grown = List<Size>()
+  for option, share in shares {
+    if share.after < share.before { shrunk.push(option) }
+    if share.after > share.before { grown.push(option) }
+  }
+
+  var rng = random.new(0)
+  if shrunk.size > grown.size { rng.shuffle(edit shrunk) } else { rng.shuffle(edit grown) }
+  (shrunk, grown)
+}
+
+spec fn lists_once(options: [Size], shares: [Share], is_wanted: fn(Share) -> Bool) -> Bool {
+  options.all_distinct(option => option)
+    and (every option in options { option < shares.size and is_wanted(shares[option]) })
+    and every i, share in shares {
+      if is_wanted(share) {
+        any option in options { option == i }
+      }
+    }
 }
 
 // Between these two options, the price rises by no more than the distance, and by exactly that if a

@@ -38,14 +38,11 @@ pub data Solution {
 // and their totals equal. A transfer's `from` and `to` are positions in those two lists.
 pub fn cheapest(supplies: [Count], demands: [Count], costs: Costs) -> Solution {
   // The problem is the same in reverse, and is quicker with the smaller side as the sources.
-  var solution = if costs.has_supply_rows() {
+  if costs.has_supply_rows() {
     solve(demands, supplies, costs.cells).reversed()
   } else {
     solve(supplies, demands, costs.cells)
   }
-
-  solution.transfers.sort_by(transfer => (transfer.from, transfer.to))
-  solution
 }
 
 fn solve(supplies: [Count], demands: [Count], costs: [Int]) -> Solution {

@@ -4,7 +4,7 @@ import ./tickets { max_count }
 // `costs` has a row for each supply.
 fn transfers_for(supplies: [Count], demands: [Count], costs: [Int]) -> List<Transfer> {
   table = Costs.new(supplies.size, demands.size, (from, to) => costs[from * demands.size + to])
-  cheapest(supplies, demands, table).transfers
+  cheapest(supplies, demands, table).transfers.sorted_by(transfer => (transfer.from, transfer.to))
 }
 
 // Checks that the transfers meet the supplies and demands, and that nothing cheaper does. They're
