@@ -88,8 +88,38 @@ fn check_listings(edit rng: random.Rng) {
   }
 }
 
+// Returns two plans. Given one, the compiler could do its work just once for a whole loop of calls,
+// which it can't for a server that's handling requests.
+fn two_plans(options: Size, edit rng: random.Rng) -> List<Plan<Int>> {
+  var weights = List<Weights<Int>>()
+  for _ in 0..3 {
+    weights.push(Weights<Int>.new(List.filled_by(options, i => (i, rng.between(1, 1 << 40)))))
+  }
+
+  [Plan(weights[0], weights[1]), Plan(weights[1], weights[2])]
+}
+
+fn time_logins(plans: [Plan<Int>]) -> Duration {
+  var rng = random.new(1), moved = 0
+  start = Clock.monotonic()
+  for _ in 0..5000 {
+    moved += plans[rng.below(2)].redraw([rng.below(100)], () => rng.next()).moves.size
+  }
+
+  took = Clock.monotonic() - start
+  if moved == 0 { panic("somebody moves") }
+  took
+}
+
+// A caller may redraw each member as they next log in.
+fn check_logins(edit rng: random.Rng) {
+  (small, large) = (two_plans(100, edit rng), two_plans(100_000, edit rng))
+  expect_as_quick("single redraws", () => time_logins(large), () => time_logins(small))
+}
+
 fn main() {
   var rng = random.new(1)
   check_listings(edit rng)
   check_sorted_options(edit rng)
+  check_logins(edit rng)
 }
