@@ -99,27 +99,39 @@ fn two_plans(options: Size, edit rng: random.Rng) -> List<Plan<Int>> {
   [Plan(weights[0], weights[1]), Plan(weights[1], weights[2])]
 }
 
-fn time_logins(plans: [Plan<Int>]) -> Duration {
-  var rng = random.new(1), moved = 0
+// The calls on a plan whose answers are small. That's all of them but `routes`.
+type Call = redraw | turnover | expected_moves
+
+// Makes the call for one member at a time, as a caller might when each of them next logs in.
+fn Call.time(self, plans: [Plan<Int>]) -> Duration {
+  var rng = random.new(1), moves = 0.0
   start = Clock.monotonic()
   for _ in 0..5000 {
-    moved += plans[rng.below(2)].redraw([rng.below(100)], () => rng.next()).moves.size
+    plan = plans[rng.below(2)]
+    members = [rng.below(100)]
+    moves += match self {
+      :redraw => F64(plan.redraw(members, () => rng.next()).moves.size)
+      :turnover => plan.turnover().to_float()
+      :expected_moves => plan.expected_moves(members).to_float()
+    }
   }
 
   took = Clock.monotonic() - start
-  if moved == 0 { panic("somebody moves") }
+  if moves == 0.0 { panic("somebody moves") }
   took
 }
 
-// A caller may redraw each member as they next log in.
-fn check_logins(edit rng: random.Rng) {
+// Once a plan is made, a call shouldn't pay for the options that it doesn't ask about.
+fn check_small_calls(edit rng: random.Rng) {
   (small, large) = (two_plans(100, edit rng), two_plans(100_000, edit rng))
-  expect_as_quick("single redraws", () => time_logins(large), () => time_logins(small))
+  for call in Call.all {
+    expect_as_quick("{call} on a large plan", () => call.time(large), () => call.time(small))
+  }
 }
 
 fn main() {
   var rng = random.new(1)
   check_listings(edit rng)
   check_sorted_options(edit rng)
-  check_logins(edit rng)
+  check_small_calls(edit rng)
 }
