@@ -78,6 +78,16 @@ pub proof fn nothing_keeps_more(best: [Lottery], other: [Lottery], shares: [Shar
   claim other[option].tickets_for(option) <= best[option].tickets_for(option)
 }
 
+// The tickets that a maximal coupling moves are the ones that the options have to spare.
+pub proof fn only_the_surplus_moves(lotteries: [Lottery], shares: [Share]) {
+  require is_maximal(lotteries, shares)
+
+  claim shares.sum(share => share.before) - staying(lotteries)
+    == shares.sum(share => share.surplus())
+
+  prove staying(lotteries) == shares.sum(share => kept(share))
+}
+
 spec fn kept(share: Share) -> Int { min(share.before, share.after) }
 
 // How many tickets lead to an option, in all the lotteries together.

@@ -12,39 +12,30 @@ pub fn Plan.expected_moves(self, assignments: [Option]) -> Fraction fails Unknow
     result.equals(assignments.sum(option => @chance_of_leaving(option)), @whole())
   }
 
-  var counts = List.filled(@shares.size, 0)
+  // How many members each option has, by its number.
+  var counts = Map<Size, Int>()
   for member, option in assignments {
     invariant every done in assignments[..member] { @knows(done) }
-    invariant counts.size == @shares.size and every count in counts { count >= 0 }
-    invariant assignments[..member].sum(done => @chance_of_leaving(done)) == @leaving_from(counts)
+    invariant every number, count in counts { number < @shares.size and 0 <= count <= member }
+    invariant assignments[..member].sum(done => @chance_of_leaving(done))
+      == @leaving_from(counts.entry_list())
 
     number = @number_of(option) else fail UnknownOption { member }
-    spec earlier = counts
-    counts[number] += 1
-    proof sum_differs_at(
-      range_list(0, counts.size),
-      number,
-      i => earlier[i] * @leaving(i),
-      i => counts[i] * @leaving(i),
-    )
+    counts.increment(number)
   }
 
   var expected = Fraction(0, 1)
+  spec var done = 0
   for number, count in counts {
-    invariant expected.equals(@leaving_from(counts[..number]), @whole())
+    invariant done + @leaving_from(_rest.entry_list()) == @leaving_from(counts.entry_list())
+    invariant expected.equals(done, @whole())
 
-    if count > 0 and @shares.value_at(number).surplus() > 0 {
+    if @shares.value_at(number).surplus() > 0 {
       moves = @moves_from(number, count)
       spec so_far = expected
       expected = expected.plus(moves)
-      proof adds_over_whole(
-        so_far,
-        moves,
-        expected,
-        @leaving_from(counts[..number]),
-        count * @leaving(number),
-        @whole(),
-      )
+      proof adds_over_whole(so_far, moves, expected, done, count * @leaving(number), @whole())
+      spec done += count * @leaving(number)
     }
   }
 
@@ -77,8 +68,8 @@ spec fn Plan.leaving(self, number: Int) -> Int {
   (lottery.ticket_count - lottery.tickets_for(number)) * (@whole() / lottery.ticket_count)
 }
 
-spec fn Plan.leaving_from(self, counts: [Int]) -> Int {
-  range_list(0, counts.size).sum(i => counts[i] * @leaving(i))
+spec fn Plan.leaving_from(self, counts: [MapEntry<Size, Int>]) -> Int {
+  counts.sum(entry => entry.value * @leaving(entry.key))
 }
 
 spec fn product_of_sizes(lotteries: [Lottery]) -> Int {

@@ -2,13 +2,13 @@
 
 part expected, moves, routes
 
-import ./coupling { arrivals, is_coupling, is_maximal, staying }
+import ./coupling { arrivals, is_coupling, is_maximal, only_the_surplus_moves, staying }
 import ./fraction { Fraction, adds_over_whole, expands }
 import ./lottery { Lottery }
 import ./nearby
 import ./shortest { nothing_is_shorter, rise, travel }
 import ./tickets { Count }
-import ./transport { Share, can_move, has_equal_totals }
+import ./transport { Share, can_move, has_equal_totals, total_surplus }
 import ./weights { Weights }
 
 // An option's position in `shares` is its number in the lotteries. Only a nearby plan has prices,
@@ -17,11 +17,13 @@ pub type Plan<Option: Key + Copy + Owned> {
   shares: Map<Option, Share>,
   lotteries: List<Lottery>,
   ticket_count: Count,
+  moving_count: Count,
   prices: ProofOnly<List<i128>> = proof_only([]),
 } where ticket_count >= 1
   claim @ticket_count == old_tickets(@shares) and has_equal_totals(@shares.values())
   claim is_coupling(@lotteries, @shares.values()) and is_maximal(@lotteries, @shares.values())
   claim every lottery in @lotteries { lottery.has_one_block_each() }
+  claim @moving_count == @ticket_count - staying(@lotteries)
 
 // Returns a plan that moves as few members as any can. The options that shrank fill the ones that
 // grew in order: first those with an old weight, as `before` lists them, and then the rest, as
@@ -31,10 +33,13 @@ pub fn Plan.new(before: Weights<Option>, after: Weights<Option>) -> Plan<Option>
   claim never panics
   claim terminates
 
+  ticket_count: Count = i128(before.total) * after.total
   shares = common_shares(before, after)
   numbered = shares.values()
   lotteries = coupling.build(numbered, transport.in_order(numbered))
-  Plan { shares, lotteries, ticket_count: i128(before.total) * after.total }
+  prove numbered.sum(share => share.before) == ticket_count
+  proof only_the_surplus_moves(lotteries, numbered)
+  Plan { shares, lotteries, ticket_count, moving_count: total_surplus(numbered) }
 }
 
 // Returns a plan that moves just as few members as `Plan.new` does, and has the least expected
@@ -62,12 +67,21 @@ pub fn Plan.nearby<Option: Key + Copy + Owned, E>(
     }
   }
 
+  ticket_count: Count = i128(before.total) * after.total
   shares = common_shares(before, after)
   numbered = shares.values()
   nearest =
     nearby.transfers(numbered, (from, to) => distance(shares.key_at(from), shares.key_at(to)))
   lotteries = coupling.build(numbered, nearest.transfers)
-  Plan { shares, lotteries, ticket_count: i128(before.total) * after.total, prices: nearest.prices }
+  prove numbered.sum(share => share.before) == ticket_count
+  proof only_the_surplus_moves(lotteries, numbered)
+  Plan {
+    shares,
+    lotteries,
+    ticket_count,
+    moving_count: total_surplus(numbered),
+    prices: nearest.prices,
+  }
 }
 
 // Returns the share of members that's expected to move, if they follow the old weights. This is the
@@ -75,22 +89,7 @@ pub fn Plan.nearby<Option: Key + Copy + Owned, E>(
 pub fn Plan.turnover(self) -> Fraction {
   claim @has_turnover(result)
 
-  Fraction(@moving_tickets(), @ticket_count)
-}
-
-fn Plan.moving_tickets(self) -> Count {
-  claim result == @ticket_count - staying(@lotteries)
-
-  var moving: Count = 0
-  for number in 0..@shares.size {
-    invariant moving
-      == @shares.values()[..number].sum(share => share.before)
-        - range_list(0, number).sum(i => @lotteries[i].tickets_for(i))
-
-    moving += @shares.value_at(number).surplus()
-  }
-
-  moving
+  Fraction(@moving_count, @ticket_count)
 }
 
 // Multiplying each set of weights by the other's total gives both the same total, with no rounding.

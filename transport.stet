@@ -1,13 +1,29 @@
 // Carries probability from the options that shrank to the ones that grew. Options are numbered, and
 // probability is counted in tickets.
 
-import ./tickets { Count }
+import ./tickets { Count, max_count }
 
 // How many tickets an option holds under the old weights and under the new, out of the same total.
 pub data Share { before: Count, after: Count }
 
 pub fn Share.surplus(self) -> Count { max(@before - @after, 0) }
 pub fn Share.shortfall(self) -> Count { max(@after - @before, 0) }
+
+pub fn total_surplus(shares: [Share]) -> Count {
+  proved require shares.sum(share => share.before) <= max_count
+
+  claim result == shares.sum(share => share.surplus())
+
+  var total: Count = 0
+  for at, share in shares {
+    invariant total == shares[..at].sum(done => done.surplus())
+    invariant total <= shares[..at].sum(done => done.before)
+
+    total += share.surplus()
+  }
+
+  total
+}
 
 pub data Transfer { from: Size, to: Size, amount: Count }
 
