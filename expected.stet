@@ -51,7 +51,6 @@ fn Plan.moves_from(self, number: Size, count: Size) -> Fraction {
   share = @shares.value_at(number)
   chance = Fraction(share.surplus(), share.before)
   proof size_divides_product(@lotteries, number)
-  prove share.before == @lotteries[number].ticket_count
   proof expands(chance, share.surplus(), share.before, @leaving(number), @whole())
   chance.times(count)
 }

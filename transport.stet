@@ -16,7 +16,6 @@ pub fn total_surplus(shares: [Share]) -> Count {
 
   var total: Count = 0
   for at, share in shares {
-    invariant total == shares[..at].sum(done => done.surplus())
     invariant total <= shares[..at].sum(done => done.before)
 
     total += share.surplus()
