@@ -26,7 +26,7 @@ fn main() {
 }
 ```
 
-**Use fresh bits for every redraw.** A seed that's used twice ties the new draw to the old one, and the assignments then stop following the weights. The package can't detect that.
+**Use fresh bits for every redraw.** A seed that's used twice, such as one made from a member's id, ties the new draw to the old one, and the assignments then stop following the weights. All 64 bits have to be random too: a 32-bit source compiles, but with large weights it may move nobody. The package can't detect either mistake.
 
 An option can be any type that can be a Map's key, and a member is a position in the list. demo/main.stet is a longer example, which sends players to nearby servers.
 
@@ -56,7 +56,9 @@ These times are from bench/main.stet, with Ints as options.
 | A nearby plan from 100 options to 100,000 | 4.5 s |
 | `expected_moves` over 10,000 options with unrelated weights | 0.2 s, and it's quadratic in those |
 
-A nearby plan needs 8 bytes for each pair of an option that shrank and one that grew.
+Once a plan is made, a redraw's work goes by the members that it's given, so they can be redrawn one at a time.
+
+A nearby plan needs 8 bytes for each pair of an option that shrank and one that grew, and the program stops if that much memory isn't there. The times above are for similar weights. Very uneven ones can take far longer: 3,000 options to 3,000 took 25 to 50 s, with weights that fall off as 1, 1/2, 1/3 and so on, and squared distances.
 
 ## What's proved
 
@@ -83,7 +85,8 @@ The proofs take it that your bits are random and fresh, and they rely on the cla
 - That the solver ends, and passes its checks. Its answers are also compared with brute force, and with a search for cheaper reroutings.
 - That `Plan(before, after)` fills the options in order, and that `Plan.nearby` asks for each distance just once.
 - That fractions are in lowest terms, and how they print and convert to floats.
-- That batches give the same result as one call.
+- That batches give the same result as one call, and that a member whose next option is certain uses no bits.
+- That sorted options don't slow a nearby plan down, and that a large plan doesn't slow a small call down.
 - That the calls other than `Plan(before, after)` never panic. Their claims are about the calls that return.
 
 tests/model.tests also compares redraws and their fractions with a plain version, on weights of 1 to 60 bits.
