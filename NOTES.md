@@ -1,12 +1,7 @@
 # Notes
 
 ## Open questions
-- **Which "expected turnover" is meant?** It could be the share of members who move when the assignments follow the old weights, or the number of moves to expect from the very assignments that were given. A redraw returns the first, and `Plan.expected_moves` gives the second.
-- **What about a member on an option that had no old weight?** The old weights can't have put them there. If the option has a new weight, its share grew, so they stay. If it has none, "level" says stay and "removed" says leave, so the call is refused.
-- **How large can weights be?** The spec gives no limit. Each set's total has to fit in an Int (2^63 - 1), and a larger one is refused.
-- **How large can a nearby plan be?** The spec gives no size. It's exact at every size, so very uneven weights can take a minute at 3,000 options to 3,000, and 100,000 to 100,000 needs 80 GB and stops the program. Going further would take either a plan that's only nearly the shortest, or a short list of candidates for each option from the caller.
-- **Does `expected_moves` have to be exact for very many options?** It is, so 100,000 options with unrelated 40-bit weights take 23 s, and give a fraction of 750,000 digits. A float would be quick. The turnover that a redraw returns doesn't have this cost.
-- **Should the package defend against poor bits?** It trusts them, since the spec has the user supply them, and it only notices a source that's stuck on unusable words. So a reused seed, a 32-bit source or a source of zeros gives wrong odds with no error. Hashing the bits together with the weights would hide most of that, but the odds would no longer be exact.
+None.
 
 ## What must always hold
 1. If my assignments followed the old weights, they follow the new weights exactly.
@@ -16,9 +11,20 @@
 5. Preferring nearby destinations never moves more people, and no plan that moves as few has a shorter expected distance.
 6. The list of moves is exactly the difference between the old assignments and the new ones.
 7. A weight of 0 gives the same plan as leaving the option out.
+8. Whatever the bits are, a balanced redraw gives each of these counts its expected value for my very assignments, rounded down or up: the members who take each route, the members who end on each option, and the moves in all. A first draw gives each option its share of the members, rounded down or up.
+9. Balancing changes nobody's odds at all, wherever they stand in the list. So rules 1 to 6 hold for a balanced redraw too, and in a first draw each member's chance of an option is exactly its share.
+10. Given the counts, every way of choosing which of an option's members take which route is equally likely, and so is every order of a first draw.
 
 ## Other rules
-- A redraw takes bits only for members whose next option is in doubt, in their order. So the same plan, assignments and bits give the same result, in one call or in batches.
+- `redraw` takes bits only for members whose next option is in doubt, in their order. So the same plan, assignments and bits give the same result, in one call or in batches.
 - `Plan.nearby` asks for each distance once, in no promised order, and only from an option that shrank to one that grew. A distance may be negative, or differ by direction.
 - An option that's listed twice is refused, even if one of its weights is 0. `Weights.by_option` has only the options whose weight is positive.
 - If several nearby plans are equally short, any of them may be built. The same weights, listed in the same order, with the same distances, always give the same one.
+- "Expected turnover" has two readings, and both are given. A redraw returns the share of members who move if the assignments follow the old weights, and `Plan.expected_moves` gives the number of moves to expect from the very assignments.
+- A member on an option with no old weight stays if it has a new weight. If it has neither, the call is refused, with the first such position. A balanced redraw refuses before it takes any bits.
+- Each set's total has to fit in an Int (2^63 - 1), and a larger one is refused.
+- Nearby plans and `expected_moves` are exact at every size, whatever that costs. The README gives the costs.
+- The bits are trusted. Every draw, balanced or not, only notices a source that's stuck on unusable words. A reused seed, a 32-bit source or a source of zeros gives wrong odds with no error.
+- A balanced redraw moves nobody just to even things out, and balances within one call, so batches needn't give the same result as one call. The same plan, assignments and bits do give the same result.
+- A balanced redraw takes no bits if no member's next option is in doubt. A first draw takes none if there are no members, or only one option has weight.
+- A balanced redraw's work goes by its members and the routes from their options, and not by the rest of the plan.
