@@ -58,6 +58,11 @@ pub fn draw<E>(count: Count, next_bits: fn() -> u64 fails E) -> Count {
   fail StuckBits {}
 }
 
+// Puts the items in a random order, and every order is exactly as likely (Fisher and Yates).
+pub fn shuffle<T, E>(edit items: [T], next_bits: fn() -> u64 fails E) {
+  for end in 1..items.size { items.swap(end, Int(draw(end + 1, () => next_bits()))) }
+}
+
 // Returns 64 random bits, or 126 if is_wide.
 fn next_value<E>(is_wide: Bool, next_bits: fn() -> u64 fails E) -> Count fails E {
   // Every value comes from exactly one word, or from exactly four pairs of words.

@@ -49,3 +49,16 @@ test "a stuck source is reported after 128 tries" {
 test "the source's own failure reaches the caller" {
   expect drawn(3, [all_ones]) fails OutOfBits {}
 }
+
+test "each way to draw the tickets shuffles into an order of its own" {
+  var orders = Set<List<Int>>()
+  for way in 0..120 {
+    var items: List<Int> = [0, 1, 2, 3, 4]
+    var script = Script { words: [u64(way % 2), u64(way / 2 % 3), u64(way / 6 % 4), u64(way / 24)] }
+    shuffle(edit items, () => script.next())
+    expect items.sorted() == [0, 1, 2, 3, 4] and script.used == 4
+    orders.add(items)
+  }
+
+  expect orders.size == 120
+}

@@ -1,5 +1,7 @@
 // A checked set of options and their weights.
 
+part first_draw
+
 // Why a list of weights was refused. A number is a position in that list, counted from 0.
 pub type WeightsError = negative(Int) | repeated(Int) | no_positive_weight | total_too_large
 

@@ -49,3 +49,9 @@ pub fn expect_exact(plan: Plan<Int>, before: Weights<Int>, after: Weights<Int>) 
     expect route.chance == Fraction(taken, members.count(from => from == route.from))
   }
 }
+
+// Something with a chance of 1 in `one_in` happened as often as it should have, give or take five
+// standard deviations.
+pub fn is_near(hits: Int, tries: Int, one_in: Int) -> Bool {
+  (hits * one_in - tries).pow(2) <= 25 * tries * (one_in - 1)
+}
