@@ -1,3 +1,5 @@
+import ./fraction { Fraction }
+
 pub data OutOfBits {}
 
 // A source of bits that returns the given words in order, and then fails.
@@ -34,4 +36,41 @@ fn inverse(number: i128, modulus: i128) -> i128 {
   }
 
   low.1
+}
+
+// Leads a job through every way that its random choices can fall, one way on each run.
+pub data Ways { choices: List<Bool> = [], used: Size = 0, chance: Fraction = Fraction(1, 1) }
+
+// Stands in for a choice that's true with a chance of `tickets` in `out_of`.
+pub fn Ways.happens(edit self, tickets: i128, out_of: i128) -> Bool {
+  expect 0 <= tickets < out_of
+  if tickets == 0 { return false }
+  if @used == @choices.size { @choices.push(false) }
+  choice = @choices[@used]
+  @used += 1
+  @chance = Fraction(
+    (@chance.numerator.to_integer().to_i128() else panic("the chance is too fine"))
+      * if choice { tickets } else { out_of - tickets },
+    (@chance.denominator.to_integer().to_i128() else panic("the chance is too fine")) * out_of,
+  )
+
+  choice
+}
+
+// Returns each answer that a job can give, with its exact chance.
+pub fn odds_of(job: fn(edit Ways) -> List<Int>) -> Map<List<Int>, Fraction> {
+  var odds = Map<List<Int>, Fraction>(), ways = Ways {}
+  loop {
+    answer = job(edit ways)
+    odds[answer] = ways.chance.plus(odds.get(answer) else Fraction(0, 1))
+    last = ways.choices.find_last_where(choice => not choice) else return odds
+    ways = Ways { choices: ways.choices[..last] + [true] }
+  }
+}
+
+// Returns the exact mean of a count that's taken from each answer.
+pub fn mean_of(odds: Map<List<Int>, Fraction>, count: fn([Int]) -> Size) -> Fraction {
+  var mean = Fraction(0, 1)
+  for answer, chance in odds { mean = mean.plus(chance.times(count(answer))) }
+  mean
 }
