@@ -7,6 +7,61 @@ import ./tickets { Count }
 // The amount is counted in steps of some power of 1/2.
 pub data Arc { from: Size, to: Size, amount: Integer }
 
+fn Arc.opposite(self, node: Size) -> Size {
+  if node == @from { @to } else { @from }
+}
+
+// Makes the amounts a flow, by changing only a spanning forest of the adjustable arcs. The forest
+// has every adjustable arc that's the only one between node 0 and its other end.
+//
+// Some flow has to agree with the arcs that aren't adjustable. Each arc of the forest then differs
+// from that flow by a fixed sum of the other arcs' errors, each added or subtracted at most once.
+// So errors that are small and have a mean of 0 stay that way.
+pub fn mend(edit arcs: [Arc], node_count: Size, is_adjustable: [Bool]) {
+  var gains = List.filled(node_count, Integer.from_int(0))
+  for arc in arcs {
+    gains[arc.from] = gains[arc.from].sub(arc.amount)
+    gains[arc.to] = gains[arc.to].add(arc.amount)
+  }
+
+  // Leaves come first, and each node passes what it gains on to its parent.
+  for _, branch in reverse spanning_forest(arcs, node_count, is_adjustable) {
+    edit arc = arcs[branch.arc]
+    gain = gains[branch.node]
+    arc.amount = if arc.from == branch.node { arc.amount.add(gain) } else { arc.amount.sub(gain) }
+    parent = arc.opposite(branch.node)
+    gains[parent] = gains[parent].add(gain)
+  }
+}
+
+// A node, and the arc between it and its parent.
+data Branch { node: Size, arc: Size }
+
+// Searches breadth first, starting at node 0, and lists each node after its parent.
+fn spanning_forest(arcs: [Arc], node_count: Size, is_usable: [Bool]) -> List<Branch> {
+  var arcs_at = List.filled(node_count, List<Size>())
+  for at, arc in arcs {
+    if not is_usable[at] { continue }
+    arcs_at[arc.from].push(at)
+    arcs_at[arc.to].push(at)
+  }
+
+  var branches = List<Branch>(), is_reached = List.filled(node_count, false), queue = Deque<Size>()
+  for root in 0..node_count {
+    if not replace(edit is_reached[root], true) { queue.push_back(root) }
+    while queue.pop_front() is some(parent) {
+      for at in arcs_at[parent] {
+        node = arcs[at].opposite(parent)
+        if replace(edit is_reached[node], true) { continue }
+        branches.push(Branch { node, arc: at })
+        queue.push_back(node)
+      }
+    }
+  }
+
+  branches
+}
+
 // Rounds each amount, which is in steps of 2^-bits, down or up to a whole number. The result is
 // still a flow. `happens(a, b)` has to return true with a chance of a in b.
 //
