@@ -1,0 +1,115 @@
+// Applies a plan to all the members together, so that the head counts can't drift.
+
+part of plan
+
+import ./matrix { Cell, Matrix }
+import ./means { Term }
+
+// Draws each member's next option with the same odds as `redraw` does, but not independently. The
+// members who take each route, the members who end on each option and the moves in all each come
+// out as their mean for these assignments, rounded down or up. Given the counts, every choice of
+// which of an option's members take which route is equally likely.
+//
+// next_bits has to return 64 fresh random bits on each call. It isn't called if a member is
+// refused, or if nobody's next option is in doubt. The balance is within one call, so batches
+// needn't give the same result.
+pub fn Plan.redraw_balanced<Option: Key + Copy + Owned, E>(
+  self,
+  assignments: [Option],
+  next_bits: fn() -> u64 fails E,
+) -> Redrawn<Option> fails E | UnknownOption | StuckBits {
+  sources = @numbers_of(assignments)
+  targets = @deal(sources, () => next_bits())
+
+  var next = List<Option>(), moves = List<Move<Option>>()
+  for member, to in targets {
+    next.push(@shares.key_at(to))
+    if to != sources[member] {
+      moves.push(Move { member, from: assignments[member], to: @shares.key_at(to) })
+    }
+  }
+
+  Redrawn { assignments: next, moves, turnover: @turnover() }
+}
+
+fn Plan.numbers_of(self, assignments: [Option]) -> List<Size> fails UnknownOption {
+  var numbers = List<Size>()
+  for member, option in assignments {
+    numbers.push(@number_of(option) else fail UnknownOption { member })
+  }
+
+  numbers
+}
+
+// Returns each member's destination. An option whose members are in doubt gets a shuffled deck with
+// one destination for each of them. The others add a whole number to every count and to its mean,
+// so they can be left out of the rounding.
+fn Plan.deal<Option: Key + Copy + Owned, E>(
+  self,
+  sources: [Size],
+  next_bits: fn() -> u64 fails E,
+) -> List<Size> {
+  var head_counts = Map<Size, Int>()
+  for from in sources {
+    if @sure_destination(from) is none { head_counts.increment(from) }
+  }
+
+  var decks = @decks(head_counts, () => next_bits())
+  for edit deck in decks { tickets.shuffle(edit deck, () => next_bits()) }
+
+  var targets = List<Size>()
+  for from in sources {
+    if head_counts.position(from) is some(row) {
+      targets.push(decks[row].pop() else panic("a deck has a destination for each member"))
+    } else {
+      targets.push(@sure_destination(from) else panic("an option in doubt has a deck"))
+    }
+  }
+
+  targets
+}
+
+// The old weights put nobody on a new option, but anyone who's there already can stay.
+fn Plan.sure_destination(self, from: Size) -> Size? {
+  if @lotteries[from].ticket_count == 0 { from } else { @lotteries[from].sure_outcome() }
+}
+
+// Everyone who stays shares a column. Balancing its total balances the moves in all.
+const staying_column = 0
+
+// Returns a deck for each of these options, in their order. Each is a row of a matrix, which has a
+// column for each option that their members may move to.
+fn Plan.decks<Option: Key + Copy + Owned, E>(
+  self,
+  head_counts: Map<Size, Int>,
+  next_bits: fn() -> u64 fails E,
+) -> List<List<Size>> {
+  var cells = List<Cell>(), destinations = List<Size>(), columns = Map<Size, Size>()
+  for row, entry in head_counts.entry_list() {
+    (from, members) = (entry.key, entry.value)
+    for block in @lotteries[from].blocks {
+      to = block.outcome
+      column = if to == from { staying_column } else { columns.get_or_insert(to, columns.size + 1) }
+      mean = Term {
+        members,
+        tickets: block.end - block.start,
+        out_of: @lotteries[from].ticket_count,
+      }
+
+      cells.push(Cell { row, column, mean })
+      destinations.push(to)
+    }
+  }
+
+  means = Matrix {
+    cells,
+    row_totals: head_counts.map((_, count) => Size(count)),
+    column_count: columns.size + 1,
+  }
+
+  counts = means.rounded((part, whole) => tickets.draw(whole, () => next_bits()) < part)
+
+  var decks = List.filled(head_counts.size, List<Size>())
+  for at, cell in means.cells { decks[cell.row].grow_by(counts[at], destinations[at]) }
+  decks
+}
