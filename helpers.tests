@@ -74,3 +74,9 @@ pub fn mean_of(odds: Map<List<Int>, Fraction>, count: fn([Int]) -> Size) -> Frac
   for answer, chance in odds { mean = mean.plus(chance.times(count(answer))) }
   mean
 }
+
+// The count differs from the mean by less than 1.
+pub fn is_rounded(count: Int, mean: Fraction) -> Bool {
+  off = mean.denominator.to_integer().mul_int(count).sub(mean.numerator.to_integer())
+  off.magnitude.compare(mean.denominator) < 0
+}

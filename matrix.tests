@@ -1,6 +1,6 @@
 import random
 import ./fraction { Fraction }
-import ./helpers { mean_of, nearly_whole, odds_of }
+import ./helpers { is_rounded, mean_of, nearly_whole, odds_of }
 
 // Each row has its members, and its tickets for each column.
 fn matrix_of(rows: [(Int, List<Int>)]) -> Matrix {
@@ -25,12 +25,6 @@ fn random_matrix(rows: Size, columns: Size, edit rng: random.Rng) -> Matrix {
 }
 
 fn exact(term: Term) -> Fraction { Fraction(term.tickets, term.out_of).times(term.members) }
-
-// The count differs from the mean by less than 1.
-fn is_rounded(count: Int, mean: Fraction) -> Bool {
-  off = mean.denominator.to_integer().mul_int(count).sub(mean.numerator.to_integer())
-  off.magnitude.compare(mean.denominator) < 0
-}
 
 fn expect_bounds(matrix: Matrix, counts: [Int]) {
   var unplaced = copy matrix.row_totals
