@@ -21,6 +21,18 @@ fn time_redraw(options: Size, members: Size, edit rng: random.Rng) {
   Console.print("  {result.moves.size} of {members} members moved in {Clock.monotonic() - planned}")
 }
 
+fn time_balanced(options: Size, members: Size, edit rng: random.Rng) {
+  before = random_weights(0, options, edit rng)
+  plan = Plan(before, random_weights(options / 10, options, edit rng))
+
+  start = Clock.monotonic()
+  assignments = before.draw_balanced(members, () => rng.next())
+  drawn = Clock.monotonic()
+  result = plan.redraw_balanced(assignments, () => rng.next())
+  Console.print("{options} options: {members} members drawn in {drawn - start}")
+  Console.print("  {result.moves.size} moved, with balance, in {Clock.monotonic() - drawn}")
+}
+
 fn time_expected_moves(options: Size, edit rng: random.Rng) {
   plan = Plan(random_weights(0, options, edit rng), random_weights(0, options, edit rng))
   start = Clock.monotonic()
@@ -46,6 +58,10 @@ fn time_nearby(removed: Size, added: Size, edit rng: random.Rng) {
 fn main() {
   var rng = random.new(1)
   for options in [100, 1_000_000] { time_redraw(options, 10_000_000, edit rng) }
+  for (options, members) in [(1000, 1_000_000), (100, 10_000_000), (1_000_000, 10_000_000)] {
+    time_balanced(options, members, edit rng)
+  }
+
   for options in [1000, 10_000] { time_expected_moves(options, edit rng) }
   for (removed, added) in [
     (1000, 1000),

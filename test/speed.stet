@@ -100,7 +100,7 @@ fn two_plans(options: Size, edit rng: random.Rng) -> List<Plan<Int>> {
 }
 
 // The calls on a plan whose answers are small. That's all of them but `routes`.
-type Call = redraw | turnover | expected_moves
+type Call = redraw | redraw_balanced | turnover | expected_moves
 
 // Makes the call for one member at a time, as a caller might when each of them next logs in.
 fn Call.time(self, plans: [Plan<Int>]) -> Duration {
@@ -111,6 +111,7 @@ fn Call.time(self, plans: [Plan<Int>]) -> Duration {
     members = [rng.below(100)]
     moves += match self {
       :redraw => F64(plan.redraw(members, () => rng.next()).moves.size)
+      :redraw_balanced => F64(plan.redraw_balanced(members, () => rng.next()).moves.size)
       :turnover => plan.turnover().to_float()
       :expected_moves => plan.expected_moves(members).to_float()
     }
@@ -129,9 +130,63 @@ fn check_small_calls(edit rng: random.Rng) {
   }
 }
 
+// Ways for the weights to change, each of which could make exact balancing quadratic.
+type Shape =
+  | unrelated  // No two chances have a denominator in common.
+  | replaced   // Nearly equal options all give way to others, so the routes form one long chain.
+  | nudged     // Every weight changes by 1, so the moves in all are very nearly 0.
+  | paired     // Two options with each weight lose one member between them, so the moves are whole.
+
+fn Shape.plan(self, options: Size, edit rng: random.Rng) -> Plan<Int> {
+  large = List.filled_by(options, _ => rng.between(1 << 39, 1 << 40))
+  half = options / 2
+  (before, after) = match self {
+    :unrelated => (large, List.filled_by(options, _ => rng.between(1, 1 << 40)))
+    :replaced => {
+      similar = large.map(weight => (1 << 40) + weight % 1000)
+      (similar, List.filled(options, 0) + similar.reversed())
+    }
+    :nudged => (large, List.filled_by(options, i => large[i] + if i < half { 1 } else { -1 }))
+    :paired => {
+      kept = List.filled(half, 1) + large[..half].map(weight => weight - 1)
+      (large[..half] + large[..half], kept + [large[..half].sum()])
+    }
+  }
+
+  Plan(numbered(before), numbered(after))
+}
+
+fn numbered(weights: [Int]) -> Weights<Int> {
+  Weights<Int>.new(List.filled_by(weights.size, i => (i, weights[i])))
+}
+
+// Balances 60,000 members, who are each on an option of their own, in calls of this many.
+fn Shape.time(self, options: Size, edit rng: random.Rng) -> Duration {
+  plan = @plan(options, edit rng)
+  members = List.filled_by(options, i => i)
+  start = Clock.monotonic()
+  for _ in 0..60_000 / options {
+    if plan.redraw_balanced(members, () => rng.next()).assignments.size != options {
+      panic("every member gets an option")
+    }
+  }
+
+  Clock.monotonic() - start
+}
+
+// A balanced redraw's work should grow with its routes, and not with their square.
+fn check_many_routes(edit rng: random.Rng) {
+  var other = random.new(rng.below(1000))
+  for shape in Shape.all {
+    what = "balancing {shape} options"
+    expect_as_quick(what, () => shape.time(60_000, edit rng), () => shape.time(600, edit other))
+  }
+}
+
 fn main() {
   var rng = random.new(1)
   check_listings(edit rng)
   check_sorted_options(edit rng)
   check_small_calls(edit rng)
+  check_many_routes(edit rng)
 }
