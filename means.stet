@@ -17,6 +17,11 @@ pub fn Term.in_steps(self, bits: Size) -> (Nat, Count) {
   (division.quotient, left_over)
 }
 
+// The count is top / bottom, rounded down or up. So it's exactly that, if that's whole.
+pub spec fn rounds(count: Int, top: Int, bottom: Int) -> Bool {
+  top - bottom < count * bottom < top + bottom
+}
+
 // A mean is `floor` itself if it has no `clearance`. Otherwise it's between `floor` and the next
 // whole number, and at least 2^-clearance from both.
 pub data Place { floor: Size, clearance: Size? }

@@ -113,3 +113,20 @@ pub fn plan_nearby(
 
 // A generic function's claims are only proved if something calls it.
 pub fn weigh(pairs: [(Int, Int)]) -> Weights<Int> { Weights<Int>.new(pairs) }
+
+pub fn draw_first(weights: Weights<Int>, members: Size, edit rng: random.Rng) -> List<Int> {
+  // Each head count differs from its share of the members by less than one member.
+  claim if succeeds {
+    result.size == members and every option: Int {
+      (result.count_of(option) * weights.total - weights.weight(option) * members).abs()
+        < weights.total
+    }
+  }
+
+  // Nobody is put on an option that has no weight.
+  claim if succeeds {
+    every option in result { weights.weight(option) > 0 }
+  }
+
+  weights.draw_balanced(members, () => rng.next())
+}

@@ -60,6 +60,8 @@ pub fn draw<E>(count: Count, next_bits: fn() -> u64 fails E) -> Count {
 
 // Puts the items in a random order, and every order is exactly as likely (Fisher and Yates).
 pub fn shuffle<T, E>(edit items: [T], next_bits: fn() -> u64 fails E) {
+  claim is_permutation(items, old items)
+
   for end in 1..items.size { items.swap(end, Int(draw(end + 1, () => next_bits()))) }
 }
 
