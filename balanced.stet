@@ -55,15 +55,13 @@ fn Plan.deal<Option: Key + Copy + Owned, E>(
   }
 
   var decks = @decks(head_counts, () => next_bits())
-  for edit deck in decks { tickets.shuffle(edit deck, () => next_bits()) }
+  for _, edit deck in decks { tickets.shuffle(edit deck, () => next_bits()) }
 
   var targets = List<Size>()
   for from in sources {
-    if head_counts.position(from) is some(row) {
-      targets.push(decks[row].pop() else panic("a deck has a destination for each member"))
-    } else {
-      targets.push(@sure_destination(from) else panic("an option in doubt has a deck"))
-    }
+    to = @sure_destination(from)
+      else (decks[from].pop() else panic("a deck has one for each member"))
+    targets.push(to)
   }
 
   targets
@@ -74,42 +72,42 @@ fn Plan.sure_destination(self, from: Size) -> Size? {
   if @lotteries[from].ticket_count == 0 { from } else { @lotteries[from].sure_outcome() }
 }
 
-// Everyone who stays shares a column. Balancing its total balances the moves in all.
-const staying_column = 0
-
-// Returns a deck for each of these options, in their order. Each is a row of a matrix, which has a
-// column for each option that their members may move to.
+// Returns a deck for each of these options, in no random order yet.
 fn Plan.decks<Option: Key + Copy + Owned, E>(
   self,
   head_counts: Map<Size, Int>,
   next_bits: fn() -> u64 fails E,
-) -> List<List<Size>> {
-  var cells = List<Cell>(), destinations = List<Size>(), columns = Map<Size, Size>()
-  for row, entry in head_counts.entry_list() {
-    (from, members) = (entry.key, entry.value)
-    for block in @lotteries[from].blocks {
-      to = block.outcome
-      column = if to == from { staying_column } else { columns.get_or_insert(to, columns.size + 1) }
-      mean = Term {
-        members,
-        tickets: block.end - block.start,
-        out_of: @lotteries[from].ticket_count,
-      }
+) -> Map<Size, List<Size>> {
+  expected = Matrix { cells: @cells(head_counts), row_totals: head_counts }
+  counts = expected.rounded((part, whole) => tickets.draw(whole, () => next_bits()) < part)
 
-      cells.push(Cell { row, column, mean })
-      destinations.push(to)
+  var decks = Map<Size, List<Size>>()
+  for at, cell in expected.cells {
+    decks.get_or_insert(cell.row, []).grow_by(counts[at], destination(cell))
+  }
+
+  decks
+}
+
+// Returns how many members to expect on each block of these options' lotteries. A row is the option
+// that they start on, and a column is the one that they move to.
+fn Plan.cells(self, head_counts: Map<Size, Int>) -> List<Cell> {
+  var cells = List<Cell>()
+  for from, members in head_counts {
+    lottery = @lotteries[from]
+    for block in lottery.blocks {
+      mean = Term { members, tickets: block.end - block.start, out_of: lottery.ticket_count }
+      column = if block.outcome == from { staying_column } else { block.outcome }
+      cells.push(Cell { row: from, column, mean })
     }
   }
 
-  means = Matrix {
-    cells,
-    row_totals: head_counts.map((_, count) => Size(count)),
-    column_count: columns.size + 1,
-  }
+  cells
+}
 
-  counts = means.rounded((part, whole) => tickets.draw(whole, () => next_bits()) < part)
+// Everyone who stays shares a column. Balancing its total balances the moves in all.
+const staying_column = -1
 
-  var decks = List.filled(head_counts.size, List<Size>())
-  for at, cell in means.cells { decks[cell.row].grow_by(counts[at], destinations[at]) }
-  decks
+fn destination(cell: Cell) -> Size {
+  if cell.column == staying_column { cell.row } else { cell.column }
 }

@@ -11,10 +11,11 @@ import ./flow { Arc }
 import ./means { Place, Term }
 import ./tickets { Count }
 
-pub data Cell { row: Size, column: Size, mean: Term }
+// Any numbers can name the rows and the columns.
+pub data Cell { row: Size, column: Int, mean: Term }
 
 // The means in each row have to add up to that row's total.
-pub data Matrix { cells: List<Cell>, row_totals: List<Size>, column_count: Size }
+pub data Matrix { cells: List<Cell>, row_totals: Map<Size, Int> }
 
 // Returns a count for each cell. `happens(a, b)` has to return true with a chance of a in b.
 pub fn Matrix.rounded<E>(self, happens: fn(Count, Count) -> Bool fails E) -> List<Int> fails E {
@@ -22,7 +23,7 @@ pub fn Matrix.rounded<E>(self, happens: fn(Count, Count) -> Bool fails E) -> Lis
   bits = @grid_bits(places)
   arcs = @on_grid(places, bits, (tickets, out_of) => happens(tickets, out_of))
   var counts =
-    flow.rounded(arcs, @node_count(), bits, (tickets, out_of) => happens(tickets, out_of))
+    flow.rounded(arcs, @node_count(places), bits, (tickets, out_of) => happens(tickets, out_of))
   counts.truncate(@cells.size)
 
   // The rounding isn't proved, so this keeps a bug in it from ever unbalancing the counts.
@@ -31,21 +32,24 @@ pub fn Matrix.rounded<E>(self, happens: fn(Count, Count) -> Bool fails E) -> Lis
 }
 
 // Where the mean of each cell lies, and of each column's total.
-data Places { cells: List<Place>, columns: List<Place> }
+data Places { cells: List<Place>, columns: Map<Int, Place> }
+
+// Lists them in the order of their arcs.
+fn Places.all(self) -> List<Place> { @cells + @columns.values() }
 
 fn Matrix.places(self) -> Places {
-  var columns = List.filled(@column_count, List<Term>())
-  for cell in @cells { columns[cell.column].push(cell.mean) }
-  Places {
-    cells: @cells.map(cell => means.locate([cell.mean])),
-    columns: columns.map(terms => means.locate(terms)),
-  }
+  var terms_in = Map<Int, List<Term>>()
+  for cell in @cells { terms_in.get_or_insert(cell.column, []).push(cell.mean) }
+
+  var columns = Map<Int, Place>()
+  for column, terms in terms_in { columns[column] = means.locate(terms) }
+  Places { cells: @cells.map(cell => means.locate([cell.mean])), columns }
 }
 
 // Chooses a grid so fine that an error of one step for every cell takes no mean past a whole
 // number.
 fn Matrix.grid_bits(self, places: Places) -> Size {
-  clearance = (places.cells + places.columns).filter_map(place => place.clearance).max() else 0
+  clearance = places.all().filter_map(place => place.clearance).max() else 0
   clearance + big.Nat.from_u64(u64(@cells.size)).bit_length()
 }
 
@@ -61,47 +65,41 @@ fn Matrix.on_grid<E>(
   for cell in @cells {
     (steps, left_over) = cell.mean.in_steps(bits)
     amount = steps.to_integer().add_int(if happens(left_over, cell.mean.out_of) { 1 } else { 0 })
-    arcs.push(Arc { from: @row_node(cell.row), to: column_node(cell.column), amount })
+    row = @row_totals.position(cell.row) else panic("every row has a total")
+    column = places.columns.position(cell.column) else panic("every column has a place")
+    arcs.push(Arc { from: row_node(row), to: @column_node(column), amount })
   }
 
   // A column that isn't whole is next to the hub, so `mend` works its amount out from the cells.
-  for column, place in places.columns {
-    arcs.push(Arc { from: column_node(column), to: hub, amount: in_steps(place.floor, bits) })
+  for column, place in places.columns.values() {
+    arcs.push(Arc { from: @column_node(column), to: hub, amount: in_steps(place.floor, bits) })
   }
 
-  for row, total in @row_totals {
-    arcs.push(Arc { from: hub, to: @row_node(row), amount: in_steps(total, bits) })
+  for row, total in @row_totals.values() {
+    arcs.push(Arc { from: hub, to: row_node(row), amount: in_steps(total, bits) })
   }
 
-  var is_adjustable = (places.cells + places.columns).map(place => place.clearance is not none)
+  var is_adjustable = places.all().map(place => place.clearance is not none)
   is_adjustable.grow_by(@row_totals.size, false)
-  flow.mend(edit arcs, @node_count(), is_adjustable)
+  flow.mend(edit arcs, @node_count(places), is_adjustable)
   arcs
 }
 
-fn in_steps(count: Size, bits: Size) -> Integer { Integer.from_int(count).shl(bits) }
+fn in_steps(count: Int, bits: Size) -> Integer { Integer.from_int(count).shl(bits) }
 
 const hub = 0
 
-fn column_node(column: Size) -> Size { 1 + column }
-fn Matrix.row_node(self, row: Size) -> Size { 1 + @column_count + row }
-fn Matrix.node_count(self) -> Size { 1 + @column_count + @row_totals.size }
+fn row_node(position: Size) -> Size { 1 + position }
+fn Matrix.column_node(self, position: Size) -> Size { 1 + @row_totals.size + position }
+fn Matrix.node_count(self, places: Places) -> Size { 1 + @row_totals.size + places.columns.size }
 
 fn Matrix.is_balanced(self, counts: [Int], places: Places) -> Bool {
-  var rows = List.filled(@row_totals.size, 0), columns = List.filled(@column_count, 0)
+  var rows = Map<Size, Int>(), columns = Map<Int, Int>()
   for at, cell in @cells {
     if not places.cells[at].admits(counts[at]) { return false }
-    rows[cell.row] += counts[at]
-    columns[cell.column] += counts[at]
+    rows.get_or_insert(cell.row, 0) += counts[at]
+    columns.get_or_insert(cell.column, 0) += counts[at]
   }
 
-  for row, total in @row_totals {
-    if rows[row] != total { return false }
-  }
-
-  for column, place in places.columns {
-    if not place.admits(columns[column]) { return false }
-  }
-
-  true
+  rows == @row_totals and places.columns.all((column, place) => place.admits(columns[column]))
 }

@@ -12,8 +12,10 @@ fn matrix_of(rows: [(Int, List<Int>)]) -> Matrix {
     }
   }
 
-  column_count = rows.map(row => row.1.size).max() else 0
-  Matrix { cells, row_totals: rows.map(row => row.0), column_count }
+  Matrix {
+    cells,
+    row_totals: Map.of_pairs(List.filled_by(rows.size, row => (Size(row), rows[row].0))),
+  }
 }
 
 fn random_matrix(rows: Size, columns: Size, edit rng: random.Rng) -> Matrix {
@@ -28,15 +30,16 @@ fn exact(term: Term) -> Fraction { Fraction(term.tickets, term.out_of).times(ter
 
 fn expect_bounds(matrix: Matrix, counts: [Int]) {
   var unplaced = copy matrix.row_totals
-  var columns = List.filled(matrix.column_count, (0, Fraction(0, 1)))
+  var columns = Map<Int, (Int, Fraction)>()
   for at, cell in matrix.cells {
     expect is_rounded(counts[at], exact(cell.mean))
     unplaced[cell.row] -= counts[at]
-    (count, mean) = columns[cell.column]
+    (count, mean) = columns.get(cell.column) else (0, Fraction(0, 1))
     columns[cell.column] = (count + counts[at], mean.plus(exact(cell.mean)))
   }
 
-  expect unplaced.all(left => left == 0) and columns.all(((count, mean)) => is_rounded(count, mean))
+  expect unplaced.all((_, left) => left == 0)
+  expect columns.values().all(((count, mean)) => is_rounded(count, mean))
 }
 
 // Follows every way that the choices can fall, so the means are compared exactly.
@@ -80,7 +83,7 @@ test "every way onto the grid is in bounds, and each cell keeps its mean exactly
     expect mean_of(odds, amounts => amounts[at]) == exact(cell.mean).times(1 << bits)
   }
 
-  for at, place in places.cells + places.columns {
+  for at, place in places.all() {
     expect odds.all((amounts, _) => {
       place.admits(amounts[at] >> bits) and place.admits(amounts[at].ceil_div(1 << bits))
     })
