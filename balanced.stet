@@ -18,11 +18,28 @@ pub fn Plan.redraw_balanced<Option: Key + Copy + Owned, E>(
   assignments: [Option],
   next_bits: fn() -> u64 fails E,
 ) -> Redrawn<Option> fails E | UnknownOption | StuckBits {
+  claim if succeeds {
+    result.assignments.size == assignments.size
+      and (every member, from in assignments { @allows(from, result.assignments[member]) })
+      and are_differences(result.moves, assignments, result.assignments)
+  }
+
+  claim if succeeds { @has_turnover(result.turnover) }
+  claim if fails UnknownOption(refusal) { @is_first_unknown(assignments, refusal.member) }
+
+  // No bits are taken until every member is known to have an option.
+  claim before tickets.next_word(_) {
+    every option in assignments { @knows(option) }
+  }
+
   sources = @numbers_of(assignments)
   targets = @deal(sources, () => next_bits())
 
   var next = List<Option>(), moves = List<Move<Option>>()
   for member, to in targets {
+    invariant next.size == member and are_differences(moves, assignments[..member], next)
+    invariant every i, option in next { option == @shares.key_at(targets[i]) }
+
     next.push(@shares.key_at(to))
     if to != sources[member] {
       moves.push(Move { member, from: assignments[member], to: @shares.key_at(to) })
@@ -33,12 +50,23 @@ pub fn Plan.redraw_balanced<Option: Key + Copy + Owned, E>(
 }
 
 fn Plan.numbers_of(self, assignments: [Option]) -> List<Size> fails UnknownOption {
+  claim if fails UnknownOption(refusal) { @is_first_unknown(assignments, refusal.member) }
+  claim if succeeds { @are_numbers_of(result, assignments) }
+
   var numbers = List<Size>()
   for member, option in assignments {
+    invariant @are_numbers_of(numbers, assignments[..member])
+
     numbers.push(@number_of(option) else fail UnknownOption { member })
   }
 
   numbers
+}
+
+spec fn Plan.are_numbers_of(self, numbers: [Size], options: [Option]) -> Bool {
+  numbers.size == options.size and every i, option in options {
+    @knows(option) and numbers[i] < @shares.size and @shares.key_at(numbers[i]) == option
+  }
 }
 
 // Returns each member's destination. An option whose members are in doubt gets a shuffled deck with
@@ -49,6 +77,12 @@ fn Plan.deal<Option: Key + Copy + Owned, E>(
   sources: [Size],
   next_bits: fn() -> u64 fails E,
 ) -> List<Size> {
+  proved require every from in sources { from < @shares.size }
+
+  claim if succeeds {
+    result.size == sources.size and every member, to in result { @leads(sources[member], to) }
+  }
+
   var head_counts = Map<Size, Int>()
   for from in sources {
     if @sure_destination(from) is none { head_counts.increment(from) }
@@ -58,7 +92,10 @@ fn Plan.deal<Option: Key + Copy + Owned, E>(
   for _, edit deck in decks { tickets.shuffle(edit deck, () => next_bits()) }
 
   var targets = List<Size>()
-  for from in sources {
+  for member, from in sources {
+    invariant targets.size == member and every i, to in targets { @leads(sources[i], to) }
+    invariant @can_deal(decks)
+
     to = @sure_destination(from)
       else (decks[from].pop() else panic("a deck has one for each member"))
     targets.push(to)
@@ -78,11 +115,17 @@ fn Plan.decks<Option: Key + Copy + Owned, E>(
   head_counts: Map<Size, Int>,
   next_bits: fn() -> u64 fails E,
 ) -> Map<Size, List<Size>> {
+  proved require every from, _ in head_counts { from < @shares.size }
+
+  claim if succeeds { @can_deal(result) }
+
   expected = Matrix { cells: @cells(head_counts), row_totals: head_counts }
   counts = expected.rounded((part, whole) => tickets.draw(whole, () => next_bits()) < part)
 
   var decks = Map<Size, List<Size>>()
   for at, cell in expected.cells {
+    invariant @can_deal(decks)
+
     decks.get_or_insert(cell.row, []).grow_by(counts[at], destination(cell))
   }
 
@@ -92,6 +135,8 @@ fn Plan.decks<Option: Key + Copy + Owned, E>(
 // Returns how many members to expect on each block of these options' lotteries. A row is the option
 // that they start on, and a column is the one that they move to.
 fn Plan.cells(self, head_counts: Map<Size, Int>) -> List<Cell> {
+  claim every cell in result { @leads(cell.row, destination(cell)) }
+
   var cells = List<Cell>()
   for from, members in head_counts {
     lottery = @lotteries[from]
@@ -110,4 +155,21 @@ const staying_column = -1
 
 fn destination(cell: Cell) -> Size {
   if cell.column == staying_column { cell.row } else { cell.column }
+}
+
+// A member on one option may end on the other.
+spec fn Plan.leads(self, from: Int, to: Int) -> Bool {
+  0 <= from < @lotteries.size
+    and 0 <= to < @lotteries.size
+    and if @lotteries[from].ticket_count == 0 {
+      to == from
+    } else {
+      @lotteries[from].tickets_for(to) > 0
+    }
+}
+
+spec fn Plan.can_deal(self, decks: Map<Size, List<Size>>) -> Bool {
+  every from, deck in decks {
+    every to in deck { @leads(from, to) }
+  }
 }

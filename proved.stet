@@ -96,6 +96,48 @@ pub fn plan_and_redraw(
   chosen.redraw(assignments, () => fresh_word(edit rng))
 }
 
+// Plans and redraws with balance, as a user would.
+pub fn plan_and_balance(
+  before: Weights<Int>,
+  after: Weights<Int>,
+  distances: Map<(Int, Int), Int>?,
+  assignments: [Int],
+  edit rng: random.Rng,
+) -> Redrawn<Int> {
+  // Nobody leaves an option whose share stayed level or grew.
+  claim if succeeds {
+    every member, option in assignments {
+      if after.weight(option) * before.total >= before.weight(option) * after.total {
+        result.assignments[member] == option
+      }
+    }
+  }
+
+  // Everybody leaves an option that was removed, and nobody is sent to one.
+  claim if succeeds {
+    every option in result.assignments { after.weight(option) > 0 }
+  }
+
+  claim if succeeds {
+    are_differences(result.moves, assignments, result.assignments)
+      and result.turnover.equals(lost_share(before, after), before.total * after.total)
+  }
+
+  // A member is only refused for being on an option that neither side has.
+  claim if fails plan.UnknownOption(_) {
+    any option in assignments { before.weight(option) == 0 and after.weight(option) == 0 }
+  }
+
+  chosen = if distances is some(table) {
+    Plan.nearby(before, after, (from, to) => table[(from, to)])
+  } else {
+    Plan.new(before, after)
+  }
+
+  proof turnover_is_the_lost_share(chosen, before, after)
+  chosen.redraw_balanced(assignments, () => rng.next())
+}
+
 fn fresh_word(edit rng: random.Rng) -> u64 { rng.next() }
 
 // No plan that moves as few members has a shorter expected distance.
