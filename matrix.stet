@@ -8,7 +8,7 @@
 
 import big { Integer }
 import ./flow { Arc }
-import ./means { Place, Term }
+import ./means { Place, Term, admitted_is_rounded, rounds_sum }
 import ./tickets { Count }
 
 // Any numbers can name the rows and the columns.
@@ -19,6 +19,8 @@ pub data Matrix { cells: List<Cell>, row_totals: Map<Size, Int> }
 
 // Returns a count for each cell. `happens(a, b)` has to return true with a chance of a in b.
 pub fn Matrix.rounded<E>(self, happens: fn(Count, Count) -> Bool fails E) -> List<Int> fails E {
+  claim if succeeds { @is_rounded_to(result) }
+
   places = @places()
   bits = @grid_bits(places)
   arcs = @on_grid(places, bits, (tickets, out_of) => happens(tickets, out_of))
@@ -31,15 +33,50 @@ pub fn Matrix.rounded<E>(self, happens: fn(Count, Count) -> Bool fails E) -> Lis
   counts
 }
 
+// Each cell's count and each column's total is its mean, rounded, and each row has its total.
+pub spec fn Matrix.is_rounded_to(self, counts: [Int]) -> Bool {
+  counts.size == @cells.size
+    and (every at, cell in @cells { rounds_sum(counts[at], [cell.mean]) })
+    and (every column: Int {
+      rounds_sum(@counted(counts, cell => cell.column == column), column_terms(@cells, column))
+    })
+    and every row: Size {
+      @counted(counts, cell => cell.row == row) == (@row_totals.get(row) else 0)
+    }
+}
+
+// Adds up the counts of some of the cells.
+pub spec fn Matrix.counted(self, counts: [Int], is_wanted: fn(Cell) -> Bool) -> Int {
+  range_list(0, counts.size)
+    .sum(at => if at < @cells.size and is_wanted(@cells[at]) { counts[at] } else { 0 })
+}
+
+pub spec fn column_terms(cells: [Cell], column: Int) -> [Term] {
+  cells.filter(cell => cell.column == column).map(cell => cell.mean)
+}
+
 // Where the mean of each cell lies, and of each column's total.
 data Places { cells: List<Place>, columns: Map<Int, Place> }
 
 // Lists them in the order of their arcs.
 fn Places.all(self) -> List<Place> { @cells + @columns.values() }
 
+spec fn Places.are_of(self, cells: [Cell]) -> Bool {
+  @cells.size == cells.size
+    and (every at, cell in cells { @cells[at].is_of([cell.mean]) and @columns.has(cell.column) })
+    and every column, place in @columns { place.is_of(column_terms(cells, column)) }
+}
+
 fn Matrix.places(self) -> Places {
+  claim result.are_of(@cells)
+
   var terms_in = Map<Int, List<Term>>()
-  for cell in @cells { terms_in.get_or_insert(cell.column, []).push(cell.mean) }
+  for at, cell in @cells {
+    invariant every done in @cells[..at] { terms_in.has(done.column) }
+    invariant every column, terms in terms_in { terms == column_terms(@cells[..at], column) }
+
+    terms_in.get_or_insert(cell.column, []).push(cell.mean)
+  }
 
   var columns = Map<Int, Place>()
   for column, terms in terms_in { columns[column] = means.locate(terms) }
@@ -94,12 +131,47 @@ fn Matrix.column_node(self, position: Size) -> Size { 1 + @row_totals.size + pos
 fn Matrix.node_count(self, places: Places) -> Size { 1 + @row_totals.size + places.columns.size }
 
 fn Matrix.is_balanced(self, counts: [Int], places: Places) -> Bool {
+  proved require places.are_of(@cells)
+
+  claim if result { @is_rounded_to(counts) }
+
+  if counts.size != @cells.size { return false }
   var rows = Map<Size, Int>(), columns = Map<Int, Int>()
   for at, cell in @cells {
+    invariant every i in 0..at { rounds_sum(counts[i], [@cells[i].mean]) }
+    invariant every row: Size {
+      (rows.get(row) else 0) == @counted(counts[..at], done => done.row == row)
+    }
+
+    invariant every column: Int {
+      (columns.get(column) else 0) == @counted(counts[..at], done => done.column == column)
+    }
+
     if not places.cells[at].admits(counts[at]) { return false }
+    proof admitted_is_rounded(places.cells[at], counts[at], [cell.mean])
     rows.get_or_insert(cell.row, 0) += counts[at]
     columns.get_or_insert(cell.column, 0) += counts[at]
   }
 
-  rows == @row_totals and places.columns.all((column, place) => place.admits(columns[column]))
+  prove every column: Int {
+    (columns.get(column) else 0) == @counted(counts, cell => cell.column == column)
+  }
+
+  for column, place in places.columns {
+    invariant every done, _ in places.columns {
+      _rest.has(done) or rounds_sum(columns.get(done) else 0, column_terms(@cells, done))
+    }
+
+    if not place.admits(columns[column]) { return false }
+    proof admitted_is_rounded(place, columns[column], column_terms(@cells, column))
+  }
+
+  prove every column: Int {
+    if not places.columns.has(column) {
+      column_terms(@cells, column) == [] and @counted(counts, cell => cell.column == column) == 0
+    }
+  }
+
+  prove rounds_sum(0, [])
+  rows == @row_totals
 }

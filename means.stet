@@ -49,6 +49,8 @@ pub spec fn rounds(count: Int, top: Int, bottom: Int) -> Bool {
 
 // The count is the sum of the terms, rounded down or up.
 pub spec fn rounds_sum(count: Int, terms: [Term]) -> Bool {
+  opaque
+
   rounds(count, total(terms, product(terms)), product(terms))
 }
 
@@ -70,6 +72,8 @@ spec fn Place.holds(self, top: Int, bottom: Int) -> Bool {
 }
 
 pub spec fn Place.is_of(self, terms: [Term]) -> Bool {
+  opaque
+
   @holds(total(terms, product(terms)), product(terms))
 }
 
@@ -217,6 +221,13 @@ proof fn divides_product(terms: [Term], at: Int) {
   claim terms[at].divides(product(terms))
 
   if at < terms.size - 1 { divides_product(terms[..terms.size - 1], at) }
+}
+
+pub proof fn admitted_is_rounded(place: Place, count: Int, terms: [Term]) {
+  require place.is_of(terms),
+    count == place.floor or (count == place.floor + 1 and place.clearance is not none)
+
+  claim rounds_sum(count, terms)
 }
 
 // It doesn't matter which common multiple a mean is counted out of.
