@@ -83,29 +83,89 @@ fn Plan.deal<Option: Key + Copy + Owned, E>(
     result.size == sources.size and every member, to in result { @leads(sources[member], to) }
   }
 
+  claim if succeeds {
+    every tally: Tally {
+      rounds(tally.count(sources, result), @mean(tally, sources), @whole())
+    }
+  }
+
+  var decks = @decks(@heads_in_doubt(sources), () => next_bits())
+  shuffle_each(edit decks, () => next_bits())
+  targets = @hand_out(sources, decks)
+  targets
+}
+
+fn Plan.heads_in_doubt(self, sources: [Size]) -> Map<Size, Int> {
+  proved require every from in sources { from < @shares.size }
+
+  claim every from, _ in result { @is_in_doubt(from) }
+  claim every from: Size { (result.get(from) else 0) == @doubters(from, sources) }
+  claim every tally: Tally {
+    @mean(tally, sources)
+      == @mean_of_heads(tally, result.entry_list()) + @sure_count(tally, sources) * @whole()
+  }
+
   var head_counts = Map<Size, Int>()
-  for from in sources {
+  for at, from in sources {
+    invariant every done, _ in head_counts { @is_in_doubt(done) }
+    invariant every done: Size {
+      (head_counts.get(done) else 0) == @doubters(done, sources[..at])
+    }
+
+    invariant every tally: Tally {
+      @mean(tally, sources[..at])
+        == @mean_of_heads(tally, head_counts.entry_list())
+          + @sure_count(tally, sources[..at]) * @whole()
+    }
+
+    proof sure_chance(self, from)
     if @sure_destination(from) is none { head_counts.increment(from) }
   }
 
-  var decks = @decks(head_counts, () => next_bits())
-  for _, edit deck in decks { tickets.shuffle(edit deck, () => next_bits()) }
+  head_counts
+}
+
+fn Plan.hand_out(self, sources: [Size], take decks: Decks) -> List<Size> {
+  proved require every from in sources { from < @shares.size }
+  proved require @can_deal(decks)
+  proved require every from: Size { deck_size(decks, from) == @doubters(from, sources) }
+
+  claim result.size == sources.size and every member, to in result { @leads(sources[member], to) }
+  claim every tally: Tally {
+    tally.count(sources, result) == tally.count_in(old decks) + @sure_count(tally, sources)
+  }
 
   var targets = List<Size>()
   for member, from in sources {
     invariant targets.size == member and every i, to in targets { @leads(sources[i], to) }
     invariant @can_deal(decks)
+    invariant every each: Size { deck_size(decks, each) == @doubters(each, sources[member..]) }
+    invariant every tally: Tally {
+      tally.count(sources, targets) + tally.count_in(decks)
+        == tally.count_in(old decks) + @sure_count(tally, sources[..member])
+    }
 
-    to = @sure_destination(from)
-      else (decks[from].pop() else panic("a deck has one for each member"))
+    to = @sure_destination(from) else pop_from(edit decks, from)
+    spec earlier = targets
     targets.push(to)
+    prove every tally: Tally {
+      tally.count(sources, targets)
+        == tally.count(sources, earlier) + if to == tally.target(from) { 1 } else { 0 }
+    }
   }
 
+  prove every _, deck in decks { deck.size == 0 }
+  prove every tally: Tally { tally.count_in(decks) == 0 }
   targets
 }
 
 // The old weights put nobody on a new option, but anyone who's there already can stay.
 fn Plan.sure_destination(self, from: Size) -> Size? {
+  require from < @shares.size
+
+  claim (result is none) == @is_in_doubt(from)
+  claim if result is some(to) { to == @sure(from) and @leads(from, to) }
+
   if @lotteries[from].ticket_count == 0 { from } else { @lotteries[from].sure_outcome() }
 }
 
@@ -114,19 +174,28 @@ fn Plan.decks<Option: Key + Copy + Owned, E>(
   self,
   head_counts: Map<Size, Int>,
   next_bits: fn() -> u64 fails E,
-) -> Map<Size, List<Size>> {
-  proved require every from, _ in head_counts { from < @shares.size }
+) -> Decks {
+  proved require every from, _ in head_counts { @is_in_doubt(from) }
 
   claim if succeeds { @can_deal(result) }
+  claim if succeeds {
+    every from: Size { deck_size(result, from) == (head_counts.get(from) else 0) }
+  }
+
+  claim if succeeds {
+    every tally: Tally {
+      rounds(tally.count_in(result), @mean_of_heads(tally, head_counts.entry_list()), @whole())
+    }
+  }
 
   expected = Matrix { cells: @cells(head_counts), row_totals: head_counts }
   counts = expected.rounded((part, whole) => tickets.draw(whole, () => next_bits()) < part)
 
-  var decks = Map<Size, List<Size>>()
-  for at, cell in expected.cells {
-    invariant @can_deal(decks)
-
-    decks.get_or_insert(cell.row, []).grow_by(counts[at], destination(cell))
+  decks = decks_of(expected, counts)
+  prove every tally: Tally {
+    rounds(tally.count_in(decks), @mean_of_cells(tally, expected.cells), @whole())
+  } by {
+    tally_is_rounded(self, expected, counts, tally)
   }
 
   decks
@@ -135,16 +204,65 @@ fn Plan.decks<Option: Key + Copy + Owned, E>(
 // Returns how many members to expect on each block of these options' lotteries. A row is the option
 // that they start on, and a column is the one that they move to.
 fn Plan.cells(self, head_counts: Map<Size, Int>) -> List<Cell> {
-  claim every cell in result { @leads(cell.row, destination(cell)) }
+  proved require every from, _ in head_counts { @is_in_doubt(from) }
+
+  claim @are_cells(result) and every cell in result { @leads(cell.row, destination(cell)) }
+  claim every tally: Tally {
+    @mean_of_cells(tally, result) == @mean_of_heads(tally, head_counts.entry_list())
+  }
 
   var cells = List<Cell>()
   for from, members in head_counts {
-    lottery = @lotteries[from]
-    for block in lottery.blocks {
-      mean = Term { members, tickets: block.end - block.start, out_of: lottery.ticket_count }
-      column = if block.outcome == from { staying_column } else { block.outcome }
-      cells.push(Cell { row: from, column, mean })
+    invariant @are_cells(cells)
+    invariant every cell in cells {
+      @leads(cell.row, destination(cell)) and not _rest.has(cell.row)
     }
+
+    invariant every tally: Tally {
+      @mean_of_cells(tally, cells) + @mean_of_heads(tally, _rest.entry_list())
+        == @mean_of_heads(tally, head_counts.entry_list())
+    }
+
+    cells.append(@row(from, members))
+  }
+
+  cells
+}
+
+fn Plan.row(self, from: Size, members: Size) -> List<Cell> {
+  proved require @is_in_doubt(from)
+
+  claim @are_cells(result)
+  claim every cell in result { cell.row == from and @leads(from, destination(cell)) }
+  claim every tally: Tally {
+    @mean_of_cells(tally, result) == members * @chance(from, tally.target(from))
+  }
+
+  lottery = @lotteries[from]
+  proof size_divides_product(@lotteries, from)
+  proof doubt_is_a_loss(self, from)
+  cells = lottery.blocks.map(block => Cell {
+    row: from,
+    column: if block.outcome == from { staying_column } else { block.outcome },
+    mean: Term { members, tickets: block.end - block.start, out_of: lottery.ticket_count },
+  })
+
+  prove every tally: Tally {
+    @mean_of_cells(tally, cells) == members * @chance(from, tally.target(from))
+  } by {
+    spec factor = members * (@whole() / lottery.ticket_count)
+    spec to = tally.target(from)
+    sum_scaled(
+      lottery.blocks,
+      factor,
+      block => if block.outcome == to { block.end - block.start } else { 0 },
+      block => if block.outcome == to { factor * (block.end - block.start) } else { 0 },
+    )
+    prove @mean_of_cells(tally, cells) == lottery.blocks.sum(block => if block.outcome == to {
+      factor * (block.end - block.start)
+    } else {
+      0
+    })
   }
 
   cells
@@ -155,21 +273,4 @@ const staying_column = -1
 
 fn destination(cell: Cell) -> Size {
   if cell.column == staying_column { cell.row } else { cell.column }
-}
-
-// A member on one option may end on the other.
-spec fn Plan.leads(self, from: Int, to: Int) -> Bool {
-  0 <= from < @lotteries.size
-    and 0 <= to < @lotteries.size
-    and if @lotteries[from].ticket_count == 0 {
-      to == from
-    } else {
-      @lotteries[from].tickets_for(to) > 0
-    }
-}
-
-spec fn Plan.can_deal(self, decks: Map<Size, List<Size>>) -> Bool {
-  every from, deck in decks {
-    every to in deck { @leads(from, to) }
-  }
 }

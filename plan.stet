@@ -1,6 +1,6 @@
 // A plan says, for each option, how likely a member on it is to stay, and where they go otherwise.
 
-part balanced, expected, moves, routes
+part balanced, decks, expected, moves, routes, tallies
 
 import ./coupling { arrivals, is_coupling, is_maximal, only_the_surplus_moves, staying }
 import ./fraction { Fraction, adds_over_whole, expands }
