@@ -24,6 +24,10 @@ pub fn Plan.redraw_balanced<Option: Key + Copy + Owned, E>(
       and are_differences(result.moves, assignments, result.assignments)
   }
 
+  claim if succeeds {
+    @is_balanced(assignments, result.assignments, result.moves.size)
+  }
+
   claim if succeeds { @has_turnover(result.turnover) }
   claim if fails UnknownOption(refusal) { @is_first_unknown(assignments, refusal.member) }
 
@@ -39,6 +43,7 @@ pub fn Plan.redraw_balanced<Option: Key + Copy + Owned, E>(
   for member, to in targets {
     invariant next.size == member and are_differences(moves, assignments[..member], next)
     invariant every i, option in next { option == @shares.key_at(targets[i]) }
+    invariant moves.size + Tally.staying.count(sources, targets[..member]) == member
 
     next.push(@shares.key_at(to))
     if to != sources[member] {
@@ -46,6 +51,7 @@ pub fn Plan.redraw_balanced<Option: Key + Copy + Owned, E>(
     }
   }
 
+  proof tallies_balance(self, assignments, next, sources, targets, moves.size)
   Redrawn { assignments: next, moves, turnover: @turnover() }
 }
 
@@ -91,8 +97,7 @@ fn Plan.deal<Option: Key + Copy + Owned, E>(
 
   var decks = @decks(@heads_in_doubt(sources), () => next_bits())
   shuffle_each(edit decks, () => next_bits())
-  targets = @hand_out(sources, decks)
-  targets
+  @hand_out(sources, decks)
 }
 
 fn Plan.heads_in_doubt(self, sources: [Size]) -> Map<Size, Int> {

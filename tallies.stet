@@ -5,6 +5,37 @@ part of plan
 import ./matrix { column_terms }
 import ./means { all_divide, rounds, rounds_over, rounds_sum }
 
+// The members who take each route, the members who end on each option and the moves in all are each
+// their mean, rounded down or up. A mean adds up each member's own chance of being counted.
+pub spec fn Plan.is_balanced(self, before: [Option], after: [Option], moves: Int) -> Bool {
+  (every from: Option {
+    every to: Option {
+      rounds(
+        going(before, after, from, to),
+        before.count_of(from) * @chance_between(from, to),
+        @whole(),
+      )
+    }
+  })
+    and (every to: Option {
+      rounds(after.count_of(to), before.sum(from => @chance_between(from, to)), @whole())
+    })
+    and rounds(moves, before.sum(from => @chance_of_leaving(from)), @whole())
+}
+
+spec fn going<Option: Key + Copy + Owned>(
+  before: [Option],
+  after: [Option],
+  from: Option,
+  to: Option,
+) -> Int {
+  range_list(0, after.size).count(i => i < before.size and before[i] == from and after[i] == to)
+}
+
+pub spec fn Plan.chance_between(self, from: Option, to: Option) -> Int {
+  @chance(@number(from), @number(to))
+}
+
 // The counts that are balanced: the members who go from one option to another, those who end on an
 // option, and those who stay.
 spec type Tally = route(Int, Int) | ending(Int) | staying
@@ -158,5 +189,91 @@ spec fn Plan.leads(self, from: Int, to: Int) -> Bool {
 spec fn Plan.can_deal(self, decks: Decks) -> Bool {
   every from, deck in decks {
     every to in deck { @leads(from, to) }
+  }
+}
+
+// Carries the balance over from the options' numbers to the options themselves.
+proof fn tallies_balance<Option: Key + Copy + Owned>(
+  plan: Plan<Option>,
+  before: [Option],
+  after: [Option],
+  sources: [Size],
+  targets: [Size],
+  moves: Int,
+) {
+  require plan.are_numbers_of(sources, before),
+    sources.size == targets.size,
+    after.size == targets.size
+  require every i, option in after {
+    targets[i] < plan.shares.size and option == plan.shares.key_at(targets[i])
+  }
+
+  require moves + Tally.staying.count(sources, targets) == targets.size
+  require every tally: Tally {
+    rounds(tally.count(sources, targets), plan.mean(tally, sources), plan.whole())
+  }
+
+  claim plan.is_balanced(before, after, moves)
+
+  prove every i, option in before { plan.number(option) == sources[i] }
+  prove every i, option in after { plan.number(option) == targets[i] }
+  prove every from: Option {
+    every to: Option {
+      rounds(
+        going(before, after, from, to),
+        before.count_of(from) * plan.chance_between(from, to),
+        plan.whole(),
+      )
+    }
+  } by {
+    spec route = Tally.route(plan.number(from), plan.number(to))
+    prove going(before, after, from, to) == route.count(sources, targets)
+    route_mean(plan, before, sources, from, plan.number(to))
+  }
+
+  prove every to: Option {
+    rounds(after.count_of(to), before.sum(from => plan.chance_between(from, to)), plan.whole())
+  } by {
+    spec ending = Tally.ending(plan.number(to))
+    prove after.count_of(to) == ending.count(sources, targets)
+    prove before.sum(from => plan.chance_between(from, to)) == plan.mean(ending, sources)
+  }
+
+  leaving_mean(plan, before, sources)
+}
+
+proof fn route_mean<Option: Key + Copy + Owned>(
+  plan: Plan<Option>,
+  before: [Option],
+  sources: [Size],
+  from: Option,
+  to: Int,
+) {
+  require sources.size == before.size,
+    every i, option in before { plan.number(option) == sources[i] }
+
+  claim plan.mean(Tally.route(plan.number(from), to), sources)
+    == before.count_of(from) * plan.chance(plan.number(from), to)
+
+  if before.size > 0 {
+    route_mean(plan, before[..before.size - 1], sources[..before.size - 1], from, to)
+  }
+}
+
+proof fn leaving_mean<Option: Key + Copy + Owned>(
+  plan: Plan<Option>,
+  before: [Option],
+  sources: [Size],
+) {
+  require sources.size == before.size,
+    every i, option in before { plan.number(option) == sources[i] }
+
+  claim before.sum(from => plan.chance_of_leaving(from)) + plan.mean(Tally.staying, sources)
+    == before.size * plan.whole()
+
+  if sources.last() is some(last) {
+    leaving_mean(plan, before[..before.size - 1], sources[..before.size - 1])
+    if plan.lotteries[last].ticket_count > 0 { size_divides_product(plan.lotteries, last) }
+    prove plan.leaving(last) + plan.chance(last, last) == plan.whole()
   }
 }
