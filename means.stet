@@ -196,9 +196,6 @@ proof fn term_is_close(term: Term, scale: Int, whole: Int) {
   spec lost = if term.scaled(scale) % term.out_of > 0 { 1 } else { 0 }
 
   claim steps * whole <= term.part_of(whole) * scale <= (steps + lost) * whole
-
-  mul_monotonic(steps * term.out_of, term.scaled(scale), whole / term.out_of)
-  mul_monotonic(term.scaled(scale), (steps + lost) * term.out_of, whole / term.out_of)
 }
 
 // A place that holds both ends of a range holds everything in it.
@@ -209,19 +206,7 @@ proof fn between_is_held(place: Place, low: Int, width: Int, bottom: Int, top: I
   claim place.holds(top, whole)
 }
 
-proof fn product_is_common(terms: [Term]) {
-  claim all_divide(terms, product(terms))
-
-  prove every at, term in terms { term.divides(product(terms)) } by { divides_product(terms, at) }
-}
-
-proof fn divides_product(terms: [Term], at: Int) {
-  require 0 <= at < terms.size
-
-  claim terms[at].divides(product(terms))
-
-  if at < terms.size - 1 { divides_product(terms[..terms.size - 1], at) }
-}
+proof fn product_is_common(terms: [Term]) { claim all_divide(terms, product(terms)) }
 
 pub proof fn admitted_is_rounded(place: Place, count: Int, terms: [Term]) {
   require place.is_of(terms),

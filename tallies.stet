@@ -122,7 +122,6 @@ proof fn tally_is_rounded<Option: Key + Copy + Owned>(
     } else {
       prove every i, cell in cells { tally.has(cell) == (i == first) }
       prove count == counts[first]
-      prove plan.mean_of_cells(tally, cells) == cells[first].mean.part_of(plan.whole())
       rounds_over(count, [cells[first].mean], plan.whole())
     }
   } else {
@@ -168,11 +167,6 @@ proof fn doubt_is_a_loss<Option: Key + Copy + Owned>(plan: Plan<Option>, from: I
   require plan.is_in_doubt(from)
 
   claim plan.shares.values()[from].after < plan.shares.values()[from].before
-
-  spec blocks = plan.lotteries[from].blocks
-  prove blocks[0].outcome != blocks[1].outcome
-  prove plan.lotteries[from].tickets_for(blocks[0].outcome) > 0
-  prove plan.lotteries[from].tickets_for(blocks[1].outcome) > 0
 }
 
 // A member on one option may end on the other.
@@ -274,6 +268,5 @@ proof fn leaving_mean<Option: Key + Copy + Owned>(
   if sources.last() is some(last) {
     leaving_mean(plan, before[..before.size - 1], sources[..before.size - 1])
     if plan.lotteries[last].ticket_count > 0 { size_divides_product(plan.lotteries, last) }
-    prove plan.leaving(last) + plan.chance(last, last) == plan.whole()
   }
 }
