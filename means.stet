@@ -119,14 +119,15 @@ pub fn locate(terms: [Term]) -> Place {
   place
 }
 
-// Terms out of the same number are added one after another, so that they cancel early if they can.
+// Means with the same denominator are added one after another, so that they cancel early if they
+// can.
 fn exact_sum(terms: [Term]) -> Fraction {
   spec whole = product(terms)
 
   claim result.equals(total(terms, whole), whole)
 
   proof product_is_common(terms)
-  sorted = terms.sorted_by(term => term.out_of)
+  sorted = terms.sorted_by(term => term.exact().denominator.limbs)
   var sum = Fraction(0, 1)
   for at, term in sorted {
     invariant sum.equals(total(sorted[..at], whole), whole)

@@ -133,9 +133,9 @@ fn check_small_calls(edit rng: random.Rng) {
 // Ways for the weights to change, each of which could make exact balancing quadratic.
 type Shape =
   | unrelated  // No two chances have a denominator in common.
-  | replaced   // Nearly equal options all give way to others, so the routes form one long chain.
-  | nudged     // Every weight changes by 1, so the moves in all are very nearly 0.
-  | paired     // Two options with each weight lose one member between them, so the moves are whole.
+  | replaced  // Nearly equal options all give way to others, so the routes form one long chain.
+  | nudged  // Every weight changes by 1, so the moves in all are very nearly 0.
+  | paired  // Two options of related weights lose one member between them, so the moves are whole.
 
 fn Shape.plan(self, options: Size, edit rng: random.Rng) -> Plan<Int> {
   large = List.filled_by(options, _ => rng.between(1 << 39, 1 << 40))
@@ -148,8 +148,9 @@ fn Shape.plan(self, options: Size, edit rng: random.Rng) -> Plan<Int> {
     }
     :nudged => (large, List.filled_by(options, i => large[i] + if i < half { 1 } else { -1 }))
     :paired => {
-      kept = List.filled(half, 1) + large[..half].map(weight => weight - 1)
-      (large[..half] + large[..half], kept + [large[..half].sum()])
+      light = large[..half]
+      kept = List.filled(half, 1) + light.map(weight => 3 * weight - 3)
+      (light + light.map(weight => 3 * weight), kept + [light.sum() + 2 * half])
     }
   }
 
