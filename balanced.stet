@@ -83,7 +83,7 @@ fn Plan.deal<Option: Key + Copy + Owned, E>(
   sources: [Size],
   next_bits: fn() -> u64 fails E,
 ) -> List<Size> {
-  proved require every from in sources { from < @shares.size }
+  require every from in sources { from < @shares.size }
 
   claim if succeeds {
     result.size == sources.size and every member, to in result { @leads(sources[member], to) }
@@ -100,8 +100,9 @@ fn Plan.deal<Option: Key + Copy + Owned, E>(
   @hand_out(sources, decks)
 }
 
+// Returns how many members each option has, if their next option is in doubt.
 fn Plan.heads_in_doubt(self, sources: [Size]) -> Map<Size, Int> {
-  proved require every from in sources { from < @shares.size }
+  require every from in sources { from < @shares.size }
 
   claim every from, _ in result { @is_in_doubt(from) }
   claim every from: Size { (result.get(from) else 0) == @doubters(from, sources) }
@@ -130,21 +131,29 @@ fn Plan.heads_in_doubt(self, sources: [Size]) -> Map<Size, Int> {
   head_counts
 }
 
+// Gives each member their sure destination, or else the next one from their option's deck.
 fn Plan.hand_out(self, sources: [Size], take decks: Decks) -> List<Size> {
-  proved require every from in sources { from < @shares.size }
-  proved require @can_deal(decks)
-  proved require every from: Size { deck_size(decks, from) == @doubters(from, sources) }
+  require every from in sources { from < @shares.size }
 
-  claim result.size == sources.size and every member, to in result { @leads(sources[member], to) }
-  claim every tally: Tally {
-    tally.count(sources, result) == tally.count_in(old decks) + @sure_count(tally, sources)
+  claim result.size == sources.size
+  claim if @can_deal(old decks) {
+    every member, to in result { @leads(sources[member], to) }
+  }
+
+  claim if @fit(old decks, sources) {
+    every tally: Tally {
+      tally.count(sources, result) == tally.count_in(old decks) + @sure_count(tally, sources)
+    }
   }
 
   var targets = List<Size>()
   for member, from in sources {
-    invariant targets.size == member and every i, to in targets { @leads(sources[i], to) }
-    invariant @can_deal(decks)
-    invariant every each: Size { deck_size(decks, each) == @doubters(each, sources[member..]) }
+    invariant targets.size == member
+    invariant if @can_deal(old decks) {
+      @can_deal(decks) and every i, to in targets { @leads(sources[i], to) }
+    }
+
+    invariant if @fit(old decks, sources) { @fit(decks, sources[member..]) }
     invariant every tally: Tally {
       tally.count(sources, targets) + tally.count_in(decks)
         == tally.count_in(old decks) + @sure_count(tally, sources[..member])
@@ -159,9 +168,21 @@ fn Plan.hand_out(self, sources: [Size], take decks: Decks) -> List<Size> {
     }
   }
 
-  prove every _, deck in decks { deck.size == 0 }
-  prove every tally: Tally { tally.count_in(decks) == 0 }
+  // The decks have all been used up.
+  prove if @fit(old decks, sources) {
+    every _, deck in decks { deck.size == 0 }
+  }
+
+  prove if @fit(old decks, sources) {
+    every tally: Tally { tally.count_in(decks) == 0 }
+  }
+
   targets
+}
+
+// The option's lottery has more than one outcome.
+fn Plan.is_in_doubt(self, from: Int) -> Bool {
+  0 <= from < @lotteries.size and @lotteries[from].blocks.size > 1
 }
 
 // The old weights put nobody on a new option, but anyone who's there already can stay.
@@ -180,7 +201,7 @@ fn Plan.decks<Option: Key + Copy + Owned, E>(
   head_counts: Map<Size, Int>,
   next_bits: fn() -> u64 fails E,
 ) -> Decks {
-  proved require every from, _ in head_counts { @is_in_doubt(from) }
+  require every from, _ in head_counts { @is_in_doubt(from) }
 
   claim if succeeds { @can_deal(result) }
   claim if succeeds {
@@ -209,7 +230,7 @@ fn Plan.decks<Option: Key + Copy + Owned, E>(
 // Returns how many members to expect on each block of these options' lotteries. A row is the option
 // that they start on, and a column is the one that they move to.
 fn Plan.cells(self, head_counts: Map<Size, Int>) -> List<Cell> {
-  proved require every from, _ in head_counts { @is_in_doubt(from) }
+  require every from, _ in head_counts { @is_in_doubt(from) }
 
   claim @are_cells(result) and every cell in result { @leads(cell.row, destination(cell)) }
   claim every tally: Tally {
@@ -235,7 +256,7 @@ fn Plan.cells(self, head_counts: Map<Size, Int>) -> List<Cell> {
 }
 
 fn Plan.row(self, from: Size, members: Size) -> List<Cell> {
-  proved require @is_in_doubt(from)
+  require @is_in_doubt(from)
 
   claim @are_cells(result)
   claim every cell in result { cell.row == from and @leads(from, destination(cell)) }

@@ -7,7 +7,7 @@ type Decks = Map<Size, List<Size>>
 // Gives each row a deck, with as many of each cell's destination as its count says.
 fn decks_of(expected: Matrix, counts: [Int]) -> Decks {
   require counts.size == expected.cells.size
-  proved require every cell in expected.cells { cell.column != cell.row }
+  require every cell in expected.cells { cell.column != cell.row }
 
   claim are_from(result, expected.cells)
   claim every from: Size {

@@ -131,14 +131,17 @@ fn Matrix.column_node(self, position: Size) -> Size { 1 + @row_totals.size + pos
 fn Matrix.node_count(self, places: Places) -> Size { 1 + @row_totals.size + places.columns.size }
 
 fn Matrix.is_balanced(self, counts: [Int], places: Places) -> Bool {
-  proved require places.are_of(@cells)
+  spec are_placed = places.are_of(@cells)
 
-  claim if result { @is_rounded_to(counts) }
+  claim if result and are_placed { @is_rounded_to(counts) }
 
   if counts.size != @cells.size { return false }
   var rows = Map<Size, Int>(), columns = Map<Int, Int>()
   for at, cell in @cells {
-    invariant every i in 0..at { rounds_sum(counts[i], [@cells[i].mean]) }
+    invariant if are_placed {
+      every i in 0..at { rounds_sum(counts[i], [@cells[i].mean]) }
+    }
+
     invariant every row: Size {
       (rows.get(row) else 0) == @counted(counts[..at], done => done.row == row)
     }
@@ -159,7 +162,9 @@ fn Matrix.is_balanced(self, counts: [Int], places: Places) -> Bool {
 
   for column, place in places.columns {
     invariant every done, _ in places.columns {
-      _rest.has(done) or rounds_sum(columns.get(done) else 0, column_terms(@cells, done))
+      not are_placed
+        or _rest.has(done)
+        or rounds_sum(columns.get(done) else 0, column_terms(@cells, done))
     }
 
     if not place.admits(columns[column]) { return false }
@@ -167,7 +172,7 @@ fn Matrix.is_balanced(self, counts: [Int], places: Places) -> Bool {
   }
 
   prove every column: Int {
-    if not places.columns.has(column) {
+    if are_placed and not places.columns.has(column) {
       column_terms(@cells, column) == [] and @counted(counts, cell => cell.column == column) == 0
     }
   }

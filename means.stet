@@ -210,10 +210,9 @@ proof fn between_is_held(place: Place, low: Int, width: Int, bottom: Int, top: I
 proof fn product_is_common(terms: [Term]) { claim all_divide(terms, product(terms)) }
 
 pub proof fn admitted_is_rounded(place: Place, count: Int, terms: [Term]) {
-  require place.is_of(terms),
-    count == place.floor or (count == place.floor + 1 and place.clearance is not none)
+  require count == place.floor or (count == place.floor + 1 and place.clearance is not none)
 
-  claim rounds_sum(count, terms)
+  claim if place.is_of(terms) { rounds_sum(count, terms) }
 }
 
 // It doesn't matter which common multiple a mean is counted out of.

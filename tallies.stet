@@ -129,10 +129,6 @@ proof fn tally_is_rounded<Option: Key + Copy + Owned>(
   }
 }
 
-spec fn Plan.is_in_doubt(self, from: Int) -> Bool {
-  0 <= from < @lotteries.size and @lotteries[from].blocks.size > 1
-}
-
 // Where a member goes if that isn't in doubt.
 spec fn Plan.sure(self, from: Int) -> Int {
   lottery = @lotteries.get(from) else return from
@@ -146,6 +142,11 @@ spec fn Plan.sure_count(self, tally: Tally, sources: [Size]) -> Int {
 // How many members are in doubt on an option.
 spec fn Plan.doubters(self, option: Int, sources: [Size]) -> Int {
   if @is_in_doubt(option) { sources.count(from => from == option) } else { 0 }
+}
+
+// Each deck has just one destination for each member who needs one.
+spec fn Plan.fit(self, decks: Decks, sources: [Size]) -> Bool {
+  every from: Size { deck_size(decks, from) == @doubters(from, sources) }
 }
 
 spec fn deck_size(decks: Decks, from: Size) -> Int {
