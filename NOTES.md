@@ -24,7 +24,7 @@ None.
 - A member on an option with no old weight stays if it has a new weight. If it has neither, the call is refused, with the first such position. A balanced redraw refuses before it takes any bits.
 - Each set's total has to fit in an Int (2^63 - 1), and a larger one is refused.
 - Nearby plans and `expected_moves` are exact at every size, whatever that costs. The README gives the costs.
-- The bits are trusted. Every draw, balanced or not, only notices a source that's stuck on unusable words. A reused seed, a 32-bit source or a source of zeros gives wrong odds with no error.
+- The bits are trusted. Every draw, balanced or not, only notices a source that's stuck on unusable words, and no word is unusable in a choice among a power of two. A reused seed, a 32-bit source or a source of zeros gives wrong odds with no error.
 - A balanced redraw moves nobody just to even things out, and balances within one call, so batches needn't give the same result as one call. The same plan, assignments and bits do give the same result.
 - A balanced redraw takes no bits if no member's next option is in doubt. A first draw takes none if there are no members, or only one option has weight.
 - A balanced redraw's work goes by its members and the routes from their options, and not by the rest of the plan.

@@ -36,13 +36,37 @@ An option can be any type that can be a Map's key, and a member is a position in
 | `Plan(before, after)` | Plans the fewest moves. The options that shrank fill the ones that grew in order: first the options with an old weight, as `before` lists them, and then the rest, as `after` lists them. |
 | `Plan.nearby(before, after, distance)` | Plans just as few moves, over the least expected distance. `distance(from, to)` returns any Int. |
 | `plan.redraw(assignments, next_bits)` | Returns the new `assignments`, the `moves` and the plan's `turnover`. `next_bits()` returns a random u64. |
+| `plan.redraw_balanced(assignments, next_bits)` | The same, with the same odds for each member, but with [balanced head counts](#balanced-head-counts). |
+| `weights.draw_balanced(count, next_bits)` | A first draw, which returns an option for each of `count` members. `count` is a `Size`, so it can't be negative. |
 | `plan.turnover()` | The share of members that's expected to move, if they follow the old weights. |
 | `plan.expected_moves(assignments)` | The number of moves to expect from these very assignments. |
 | `plan.routes()` | Each way to move, with the `share` of all members that takes it and the `chance` that a member on its `from` does. |
 
-Those numbers are each a `Fraction`, with a `numerator` and a `denominator` in lowest terms, and `to_float()`. Members are drawn independently, so it's each one's odds that are exact, and the head counts vary as they do in any random draw.
+Those numbers are each a `Fraction`, with a `numerator` and a `denominator` in lowest terms, and `to_float()`. `redraw` draws members independently, so it's each one's odds that are exact, and the head counts vary as they do in any random draw.
 
-A redraw fails with `UnknownOption` if a member's option has no weight on either side, and with `StuckBits` if 128 draws in a row are unusable, which random bits do with a chance below 2^-128. If your own `next_bits` or `distance` fails, so does the call.
+A redraw fails with `UnknownOption` if a member's option has no weight on either side. Any draw fails with `StuckBits` if 128 draws in a row are unusable, which random bits do with a chance below 2^-128. If your own `next_bits` or `distance` fails, so does the call.
+
+## Balanced head counts
+
+With `redraw`, 240 shards that go from 12 equal servers to 16 may leave 5 on one server and 27 on another. This always makes 60 moves, and leaves 15 on each:
+
+```stet
+before = Weights<Int>.new(List.filled_by(12, server => (server, 1)))
+after = Weights<Int>.new(List.filled_by(16, server => (server, 1)))
+shards = before.draw_balanced(240, () => rng.next())
+result = Plan(before, after).redraw_balanced(shards, () => rng.next())
+```
+
+In a first draw, each option's head count is its share of the members, rounded down or up. Each member's chance of an option is exactly its share, and given the counts, every order is equally likely.
+
+A balanced redraw works on any plan, and gives each member exactly the odds that `redraw` does. The members who take each route, the members who end on each option and the moves in all each come out as their expected value for these very assignments, rounded down or up. Given the counts, every choice of which of an option's members take which route is equally likely.
+
+- **It doesn't repair assignments that were lopsided already.** Nobody is moved just to even things out, so start from `draw_balanced`. What one call rounds up or down is part of the assignments that the next is given, so over many redraws a count can still end more than 1 from its share.
+- **Balance is within one call.** Batches needn't give the same result as one call, and each is rounded by itself.
+
+**Choose `redraw_balanced`** if the head counts matter, as they do for capacity, and you have all the members at hand. **Choose `redraw`** if members come one at a time or in batches, or if their draws have to be independent, as some statistical tests assume. It's also faster.
+
+A balanced redraw takes no bits if nobody's next option is in doubt, or if it refuses a member. A first draw takes none if there are no members, or only one option has weight.
 
 ## Speed
 
@@ -52,26 +76,34 @@ These times are from bench/main.stet, with Ints as options.
 |-|-|
 | Planning for a million options | 0.2 s |
 | Redrawing ten million members, over 100 options or a million | 0.4 s or 2.4 s |
+| A first draw of a million members over 1,000 options, or their balanced redraw | 0.04 s or 0.08 s |
+| A balanced redraw of ten million members, over 100 options or a million | 0.8 s or 14 s |
 | A nearby plan from 1,000 options to 1,000, or from 3,000 to 3,000 | 0.15 s or 1.7 s |
 | A nearby plan from 100 options to 100,000 | 4.5 s |
 | `expected_moves` over 10,000 options with unrelated weights | 0.2 s, and it's quadratic in those |
 
-Once a plan is made, a redraw's work goes by the members that it's given, so they can be redrawn one at a time.
+Once a plan is made, a redraw's work goes by the members that it's given, so they can be redrawn one at a time. A balanced redraw's goes by its members and the routes from their options, and a first draw's by its members and all the options.
 
-A nearby plan needs 8 bytes for each pair of an option that shrank and one that grew, and the program stops if that much memory isn't there. The times above are for similar weights. Very uneven ones can take far longer: 3,000 options to 3,000 took 25 to 50 s, with weights that fall off as 1, 1/2, 1/3 and so on, and squared distances.
+There's one slow case. If an expected count is whole, or within about 2^-230 of whole, a balanced redraw has to add it up exactly. That's quick if the chances have few denominators, or those with the same one cancel, as with equal weights. Weights that were chosen to defeat that can make it quadratic in the routes.
+
+Nearby plans and `expected_moves` are exact at every size, and cost what that takes. `expected_moves` over 100,000 options with unrelated 40-bit weights takes 23 s, and gives a fraction of 750,000 digits.
+
+A nearby plan needs 8 bytes for each pair of an option that shrank and one that grew, and the program stops if that much memory isn't there. For 100,000 options to 100,000, that's 80 GB. The times above are for similar weights. Very uneven ones can take far longer: 3,000 options to 3,000 took 25 to 50 s, with weights that fall off as 1, 1/2, 1/3 and so on, and squared distances.
 
 ## What's proved
 
 A plan gives each option a lottery of numbered tickets, and a member goes where their ticket says. These hold for all weights, and proved.stet has the main claims. They're checked with Ints as options.
 
 - With equally likely tickets, assignments that followed the old weights follow the new ones exactly.
-- Each member whose next option is in doubt draws one ticket, from the whole of their own option's lottery, and goes where it says. The ticket is made from words of `next_bits`, and just as many words lead to each ticket as to any other.
+- In `redraw`, each member whose next option is in doubt draws one ticket, from the whole of their own option's lottery, and goes where it says. The ticket is made from words of `next_bits`, and just as many words lead to each ticket as to any other.
 - Each option keeps the smaller of its old and new shares, and no plan could keep more.
 - Whatever the bits are, nobody leaves an option whose share stayed level or grew, and scaling all the weights moves nobody.
 - Everybody leaves an option that was removed, and nobody is sent to one.
 - The moves are exactly the differences between the old and new assignments, in order.
 - The turnover, from a plan or a redraw, is the share that the options lose between them.
 - `routes` lists each way to move once, and nothing else, with its exact share and chance. `expected_moves` is the sum of each member's chance of leaving.
+- A first draw has an option for each member, and each head count is its share, rounded down or up. It takes no bits if there are no members, or only one option has weight.
+- A balanced redraw keeps the rules above on who leaves, the moves and the turnover. It takes no bits before it refuses a member.
 - A weight of 0 leaves no trace in a `Weights`.
 - Weights and members are refused only for the reasons above, and the position in a refusal is one that's at fault. `Plan(before, after)` always returns.
 
@@ -79,14 +111,17 @@ The proofs take it that your bits are random and fresh, and they rely on the cla
 
 **Checked on every call,** which panics if the check fails:
 - The solver behind `Plan.nearby` isn't proved. One proved check confirms that its answer adds up, so the rules above cover nearby plans too. Another tests the solver's prices against every distance. It's proved that if those pass, no way of dealing out the tickets moves as few members over a shorter distance. That proof is for a `distance` that only looks its answers up.
+- The random rounding behind `redraw_balanced` isn't proved, so its counts are checked against their bounds. It's proved that the bounds are exact, and that if the check passes, then in the assignments that you get, the members on each route, the members on each option and the moves in all are each their expected value, rounded down or up.
 - The greatest common divisor in `big` isn't proved, so each division by one is checked to leave no remainder. A fraction's value rests on that.
 
 **Only tested:**
 - That the solver ends, and passes its checks. Its answers are also compared with brute force, and with a search for cheaper reroutings.
+- That balancing changes nobody's odds, and that every order is equally likely, in a first draw and a balanced redraw. On small inputs, the rounding and the shuffle are each followed through every way that their choices can fall, and the odds are compared exactly. Whole calls are tested by sampling.
+- That the rounding ends and passes its check, and that a balanced redraw takes no bits if nobody is in doubt.
 - That `Plan(before, after)` fills the options in order, and that `Plan.nearby` asks for each distance just once.
 - That fractions are in lowest terms, and how they print and convert to floats.
-- That batches give the same result as one call, and that a member whose next option is certain uses no bits.
-- That sorted options don't slow a nearby plan down, and that a large plan doesn't slow a small call down.
+- That batches of `redraw` give the same result as one call, and that a member whose next option is certain uses no bits there.
+- That sorted options don't slow a nearby plan down, that a large plan doesn't slow a small call down, and that a balanced redraw's time grows in step with its routes.
 - That the calls other than `Plan(before, after)` never panic. Their claims are about the calls that return.
 
 tests/model.tests also compares redraws and their fractions with a plain version, on weights of 1 to 60 bits.
