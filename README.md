@@ -44,7 +44,7 @@ An option can be any type that can be a Map's key, and a member is a position in
 
 Those numbers are each a `Fraction`, with a `numerator` and a `denominator` in lowest terms, and `to_float()`. `redraw` draws members independently, so it's each one's odds that are exact, and the head counts vary as they do in any random draw.
 
-A redraw fails with `UnknownOption` if a member's option has no weight on either side. Any draw fails with `StuckBits` if 128 draws in a row are unusable, which random bits do with a chance below 2^-128. If your own `next_bits` or `distance` fails, so does the call.
+A redraw fails with `UnknownOption` if a member's option has no weight on either side. Any call that takes bits fails with `StuckBits` if 128 draws in a row are unusable, which random bits do with a chance below 2^-128. If your own `next_bits` or `distance` fails, so does the call.
 
 ## Balanced head counts
 
