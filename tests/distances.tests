@@ -1,5 +1,7 @@
+import codec
 import random
 import redraw { Plan, Weights }
+import sha256
 import ./cases { Draft, expect_exact, numbered, route_lines, weights_of }
 
 fn apart(from: Int, to: Int) -> Int { (from - to).abs() }
@@ -94,4 +96,26 @@ data NoRoad {}
 
 test "the distance's own failure reaches the caller" {
   expect Plan.nearby(numbered([1, 0]), numbered([0, 1]), (_, _) => fail NoRoad {}) fails NoRoad {}
+}
+
+// Many plans tie here, so this notices any change in which of them the solver picks.
+fn tied_plans(plan_for: fn(Weights<Int>, Weights<Int>, [Int]) -> Plan<Int>) -> Text {
+  var rng = random.new(7), lines = List<Text>()
+  for round in 0..300 {
+    before = numbered(List.filled_by(rng.between(1, 30), _ => rng.between(1, 3)))
+    after = numbered(List.filled_by(rng.between(1, 30), _ => rng.between(1, 3)))
+    choices = if round % 2 == 0 { [0, 1, 2] } else { [Int.min_value(), 0, Int.max_value()] }
+    distances = List.filled_by(900, _ => choices[rng.below(3)])
+    lines.append(route_lines(plan_for(before, after, distances)))
+  }
+
+  codec.hex(sha256.sha256(lines.join("\n")))[..16]
+}
+
+const earlier_tied_plans = "fad628c71e3f022f"
+
+test "ties are settled as they always have been" {
+  expect tied_plans((before, after, distances) => {
+    Plan.nearby(before, after, (from, to) => distances[30 * from + to])
+  }) == earlier_tied_plans
 }
