@@ -1,18 +1,24 @@
-// The cost of carrying one ticket from each supply to each demand.
+// The cost of carrying one ticket from each supply to each demand. A barred route has none.
 
-// The cells have a row for each item on the larger side, which is how the solver reads them.
+import bitset { BitSet }
+
+// Every Int is a cost, so the bars are kept beside the cells, and take no memory if there are none.
+// A barred cell holds the largest Int, only so that the solver seldom has to look up its bar.
+pub data Table { cells: List<Int>, bars: BitSet }
+
+// The table has a row for each item on the larger side, which is how the solver reads them.
 pub type Costs {
   pub readonly supply_count: Size,
   pub readonly demand_count: Size,
-  pub readonly cells: List<Int>,
+  pub readonly table: Table,
 }
-  claim @cells.size == @supply_count * @demand_count
+  claim @table.cells.size == @supply_count * @demand_count
 
 // Calls `cost` once for each supply's position with each demand's.
 pub fn Costs.new<E>(
   supply_count: Size,
   demand_count: Size,
-  cost: fn(Size, Size) -> Int fails E,
+  cost: fn(Size, Size) -> Int? fails E,
 ) -> Costs fails E {
   claim if succeeds {
     result.supply_count == supply_count
@@ -24,53 +30,63 @@ pub fn Costs.new<E>(
       }
   }
 
-  cells = if supply_count > demand_count {
+  table = if supply_count > demand_count {
     tabulate(supply_count, demand_count, (from, to) => cost(from, to))
   } else {
     tabulate(demand_count, supply_count, (to, from) => cost(from, to))
   }
 
-  Costs { supply_count, demand_count, cells }
+  Costs { supply_count, demand_count, table }
 }
 
 pub fn Costs.has_supply_rows(self) -> Bool { @supply_count > @demand_count }
 
-pub fn Costs.between(self, from: Size, to: Size) -> Int {
+pub fn Costs.between(self, from: Size, to: Size) -> Int? {
   require from < @supply_count, to < @demand_count
 
   claim never panics
 
-  @cells[if @has_supply_rows() { from * @demand_count + to } else { to * @supply_count + from }]
+  @table.at(if @has_supply_rows() { from * @demand_count + to } else { to * @supply_count + from })
 }
 
-fn tabulate<E>(rows: Size, columns: Size, cell: fn(Size, Size) -> Int fails E) -> List<Int>
-    fails E {
+fn Table.at(self, index: Size) -> Int? {
+  require index < @cells.size
+
+  if @bars.has(index) { none } else { @cells[index] }
+}
+
+fn Table.push(edit self, cost: Int?) {
+  if cost is none { @bars.add(@cells.size) }
+  @cells.push(cost else Int.max_value())
+}
+
+fn tabulate<E>(rows: Size, columns: Size, cell: fn(Size, Size) -> Int? fails E) -> Table fails E {
   claim if succeeds {
-    result.size == rows * columns and every row in 0..rows {
+    result.cells.size == rows * columns and every row in 0..rows {
       every column in 0..columns {
-        cell(row, column) returns found and found == result[row * columns + column]
+        cell(row, column) returns found and found == result.at(row * columns + column)
       }
     }
   }
 
-  var cells = List<Int>()
-  cells.reserve(rows * columns)
+  var table = Table { cells: [], bars: BitSet.new() }
+  table.cells.reserve(rows * columns)
   for row in 0..rows {
-    invariant cells.size == row * columns
-    invariant every i, value in cells {
-      cell(i / columns, i % columns) returns found and found == value
+    invariant table.cells.size == row * columns
+    invariant every i in 0..table.cells.size {
+      cell(i / columns, i % columns) returns found and found == table.at(i)
     }
 
     for column in 0..columns {
-      invariant cells.size == row * columns + column
-      invariant every i, value in cells {
-        cell(i / columns, i % columns) returns found and found == value
+      invariant table.cells.size == row * columns + column
+      invariant every i in 0..table.cells.size {
+        cell(i / columns, i % columns) returns found and found == table.at(i)
       }
 
       proof index_splits(row, column, columns)
-      cells.push(cell(row, column))
+      table.push(cell(row, column))
     }
   }
 
-  cells
+  table
 }

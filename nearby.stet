@@ -135,7 +135,8 @@ fn is_settlement(proposed: [Transfer], shares: [Share]) -> Bool {
   unsent.all(left => left == 0) and unmet.all(left => left == 0)
 }
 
-// The price never rises by more than the cost, and rises by exactly that along each transfer.
+// The price never rises by more than the cost, and rises by exactly that along each transfer. So no
+// transfer takes a barred route, which has no cost.
 fn is_cheapest(solution: Solution, costs: Costs) -> Bool {
   claim if result { has_fair_prices(solution, costs) }
 
@@ -143,13 +144,13 @@ fn is_cheapest(solution: Solution, costs: Costs) -> Bool {
   if lows.size != costs.supply_count or highs.size != costs.demand_count { return false }
   for from, low in lows {
     for to, high in highs {
-      if high - low > costs.between(from, to) { return false }
+      if costs.between(from, to) is some(cost) and high - low > cost { return false }
     }
   }
 
-  solution.transfers.all(
-    cell => highs[cell.to] - lows[cell.from] == costs.between(cell.from, cell.to)
-  )
+  solution.transfers.all(cell => {
+    costs.between(cell.from, cell.to) is some(cost) and highs[cell.to] - lows[cell.from] == cost
+  })
 }
 
 spec fn has_fair_prices(solution: Solution, costs: Costs) -> Bool {
@@ -157,11 +158,14 @@ spec fn has_fair_prices(solution: Solution, costs: Costs) -> Bool {
   lows.size == costs.supply_count
     and highs.size == costs.demand_count
     and (every from, low in lows {
-      every to, high in highs { high - low <= costs.between(from, to) }
+      every to, high in highs {
+        if costs.between(from, to) is some(cost) { high - low <= cost }
+      }
     })
     and every cell in solution.transfers {
       cell.from < lows.size
         and cell.to < highs.size
-        and highs[cell.to] - lows[cell.from] == costs.between(cell.from, cell.to)
+        and costs.between(cell.from, cell.to) is some(cost)
+        and highs[cell.to] - lows[cell.from] == cost
     }
 }

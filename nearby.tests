@@ -29,3 +29,11 @@ test "the check accepts the cheapest transfers, if the prices show it" {
 test "no prices get dearer transfers past the check" {
   expect not is_accepted([(0, 0), (1, 1)], [0, each(-4..=4)], [each(0..=2), each(-1..=8)])
 }
+
+test "no prices get a transfer along a barred route past the check" {
+  costs = Costs.new(1, 1, (_, _) => none)
+  transfers: List<Transfer> = [Transfer { from: 0, to: 0, amount: 1 }]
+  price: i128 = each(0, Int.min_value(), Int.max_value())
+  solution = Solution { transfers, supply_prices: [0], demand_prices: [price] }
+  expect not is_cheapest(solution, costs)
+}

@@ -3,14 +3,15 @@
 //
 // The solver keeps a spanning tree of arcs, and only those carry anything. It starts with all the
 // supply going through an extra root node, at a ruinous cost. Then it swaps arcs into the tree for
-// as long as one of them lowers the total cost.
+// as long as one of them lowers the total cost. A barred route has no arc, so it's never swapped
+// in.
 
-import ./costs { Costs }
+import ./costs { Costs, Table }
 import ./tickets { Count }
 import ./transport { Transfer }
 
-// This is more than any real cost, so the cheapest solution sends nothing through the root.
-const root_cost: i128 = 0x8000_0000_0000_0000
+// No real cost is larger than this, or smaller than its negative.
+const cost_limit: i128 = 0x8000_0000_0000_0000
 
 // A node holds the arc that joins it to its parent. A source's arc leads up to its parent, and a
 // sink's leads down from it.
@@ -36,17 +37,19 @@ pub data Solution {
 
 // Returns the cheapest way to carry the supplies to the demands. All of those have to be positive,
 // and their totals equal. A transfer's `from` and `to` are positions in those two lists.
+//
+// If the bars leave no way to carry it all, the transfers carry as much as any can.
 pub fn cheapest(supplies: [Count], demands: [Count], costs: Costs) -> Solution {
   // The problem is the same in reverse, and is quicker with the smaller side as the sources.
   if costs.has_supply_rows() {
-    solve(demands, supplies, costs.cells).reversed()
+    solve(demands, supplies, costs.table).reversed()
   } else {
-    solve(supplies, demands, costs.cells)
+    solve(supplies, demands, costs.table)
   }
 }
 
-fn solve(supplies: [Count], demands: [Count], costs: [Int]) -> Solution {
-  var tree = Tree.new(supplies, demands), cursor: Size = 0
+fn solve(supplies: [Count], demands: [Count], costs: Table) -> Solution {
+  var tree = Tree.new(supplies, demands, costs), cursor: Size = 0
   while tree.find_shortcut(costs, edit cursor) is some(shortcut) { tree.pivot(shortcut) }
   Solution {
     transfers: tree.transfers(),
@@ -67,8 +70,16 @@ fn Solution.reversed(self) -> Solution {
   }
 }
 
-fn Tree.new(supplies: [Count], demands: [Count]) -> Tree {
+// Returns more than any real way from a source to a sink can cost, so the cheapest solution sends
+// through the root only what has no such way. Without bars, one arc leads straight there. With
+// them, the way may have to reroute every source, by adding one arc and dropping another.
+fn ruinous_cost(sources: Size, costs: Table) -> i128 {
+  if costs.bars.is_empty() { cost_limit } else { 2 * sources * cost_limit }
+}
+
+fn Tree.new(supplies: [Count], demands: [Count], costs: Table) -> Tree {
   root = supplies.size
+  root_cost = ruinous_cost(supplies.size, costs)
   var nodes = supplies.map(flow => Node { parent: root, cost: 0, flow })
   nodes.push(Node { parent: root, cost: 0, flow: 0 })
   for flow in demands { nodes.push(Node { parent: root, cost: root_cost, flow }) }
@@ -97,17 +108,19 @@ fn Tree.depth(self, node: Size) -> Size {
 // Searches a block of sinks at a time, going on from the cursor, and returns the best shortcut in
 // the first block that has any. If there's none at all, the prices show that the tree is optimal.
 // `costs` has a row for each sink, and the cursor is the number of a row.
-fn Tree.find_shortcut(self, costs: [Int], edit cursor: Size) -> Shortcut? {
+fn Tree.find_shortcut(self, costs: Table, edit cursor: Size) -> Shortcut? {
   sink_count = @nodes.size - @root - 1
-  block_size = costs.size.isqrt()
+  block_size = costs.cells.size.isqrt()
   var best = Shortcut { source: 0, sink: 0, cost: 0, saving: 0 }
   for searched in 0..sink_count {
     if best.saving > 0 and searched * @root >= block_size { break }
     sink = @root + 1 + cursor
     sink_price = @price(sink)
-    for source, cost in costs[cursor * @root..(cursor + 1) * @root] {
+    for source, cost in costs.cells[cursor * @root..(cursor + 1) * @root] {
       saving = sink_price - @prices[source] - cost
-      if saving > best.saving { best = Shortcut { source, sink, cost, saving } }
+      if saving > best.saving and not costs.bars.has(cursor * @root + source) {
+        best = Shortcut { source, sink, cost, saving }
+      }
     }
 
     cursor = if cursor + 1 < sink_count { cursor + 1 } else { 0 }
@@ -216,7 +229,7 @@ fn Tree.update_sources(edit self) {
 fn Tree.transfers(self) -> List<Transfer> {
   var transfers = List<Transfer>()
   for number, node in @nodes {
-    if node.flow == 0 { continue }
+    if node.flow == 0 or node.parent == @root { continue }
     (source, sink) = (min(number, node.parent), max(number, node.parent))
     transfers.push(Transfer { from: source, to: sink - @root - 1, amount: node.flow })
   }

@@ -2,17 +2,18 @@ import random
 import ./tickets { max_count }
 
 // `costs` has a row for each supply.
-fn transfers_for(supplies: [Count], demands: [Count], costs: [Int]) -> List<Transfer> {
+fn transfers_for(supplies: [Count], demands: [Count], costs: [Int?]) -> List<Transfer> {
   table = Costs.new(supplies.size, demands.size, (from, to) => costs[from * demands.size + to])
   cheapest(supplies, demands, table).transfers.sorted_by(transfer => (transfer.from, transfer.to))
 }
 
 // Checks that the transfers meet the supplies and demands, and that nothing cheaper does. They're
 // the cheapest exactly when no cycle of rerouting has a negative cost, which Floyd-Warshall finds.
-fn expect_cheapest(supplies: [Count], demands: [Count], costs: [Int]) {
+fn expect_cheapest(supplies: [Count], demands: [Count], costs: [Int?]) {
   transfers = transfers_for(supplies, demands, costs)
   var unsent = copy supplies, unmet = copy demands
   for transfer in transfers {
+    expect costs[transfer.from * demands.size + transfer.to] is not none
     unsent[transfer.from] -= transfer.amount
     unmet[transfer.to] -= transfer.amount
   }
@@ -22,7 +23,9 @@ fn expect_cheapest(supplies: [Count], demands: [Count], costs: [Int]) {
   size = supplies.size + demands.size
   var paths = List.filled(size, List.filled(size, max_count / 4))
   for at, cost in costs {
-    paths[at / demands.size][supplies.size + at % demands.size] = cost
+    if cost is some(open) {
+      paths[at / demands.size][supplies.size + at % demands.size] = open
+    }
   }
 
   for transfer in transfers {
@@ -61,7 +64,7 @@ test "no rerouting is cheaper" {
   (rows, columns) = (rng.between(1, 12), rng.between(1, 12))
   total = max(rows, columns) + each(0, 3, 200)
   spread = each(0, 2, 1000)
-  costs = List.filled_by(rows * columns, _ => rng.between(-spread, spread))
+  costs = List.filled_by(rows * columns, _ => some(rng.between(-spread, spread)))
   expect_cheapest(parts(total, rows, edit rng), parts(total, columns, edit rng), costs)
 }
 
@@ -71,14 +74,14 @@ test "no rerouting is cheaper among many options" {
   (rows, columns) = (rng.between(13, 40), rng.between(13, 40))
   total = max(rows, columns) + each(0, 500)
   spread = each(3, 30)
-  costs = List.filled_by(rows * columns, _ => rng.between(-spread, spread))
+  costs = List.filled_by(rows * columns, _ => some(rng.between(-spread, spread)))
   expect_cheapest(parts(total, rows, edit rng), parts(total, columns, edit rng), costs)
 }
 
 test "the largest amounts and costs don't overflow" (seed: Int) {
   var rng = random.new(seed)
   extremes = [Int.min_value(), -1, 0, Int.max_value() - 1, Int.max_value()]
-  costs = List.filled_by(20, _ => extremes[rng.below(5)])
+  costs = List.filled_by(20, _ => some(extremes[rng.below(5)]))
   supplies = parts(16, 4, edit rng).map(part => Count(part * (max_count / 16)))
   demands = parts(16, 5, edit rng).map(part => Count(part * (max_count / 16)))
   expect_cheapest(supplies, demands, costs)
@@ -86,10 +89,55 @@ test "the largest amounts and costs don't overflow" (seed: Int) {
 
 test "no empty arc ever points down, so the solver can't cycle" (seed: Int) {
   var rng = random.new(seed)
-  costs = List.filled_by(36, _ => rng.below(4))
-  var tree = Tree.new(parts(8, 6, edit rng), parts(8, 6, edit rng)), cursor: Size = 0
+  barred_in_four = each(0, 1, 3)
+  costs =
+    Costs.new(6, 6, (_, _) => if rng.below(4) < barred_in_four { none } else { rng.below(4) }).table
+  var tree = Tree.new(parts(8, 6, edit rng), parts(8, 6, edit rng), costs), cursor: Size = 0
   while tree.find_shortcut(costs, edit cursor) is some(shortcut) {
     tree.pivot(shortcut)
     expect tree.nodes[tree.root + 1..].all(sink => sink.flow > 0)
   }
+}
+
+// The routes of one random pairing are left open, so there's always a way.
+test "no rerouting around the bars is cheaper" {
+  var rng = random.new(each(0..30))
+  (rows, columns) = (rng.between(1, 15), rng.between(1, 15))
+  choices = each([-1, 0, 1], [Int.min_value(), 0, Int.max_value()])
+  open_in_four = each(0..=3)
+  var costs = List.filled_by(rows * columns, _ => {
+    if rng.below(4) < open_in_four { some(choices[rng.below(3)]) } else { none }
+  })
+
+  var supplies = List.filled(rows, Count(0)), demands = List.filled(columns, Count(0))
+  unit = each(i128(1), max_count / 64)
+  for pair in 0..max(rows, columns) + rng.below(20) {
+    from = if pair < rows { pair } else { rng.below(rows) }
+    to = if pair < columns { pair } else { rng.below(columns) }
+    supplies[from] += unit
+    demands[to] += unit
+    costs[from * columns + to] = choices[rng.below(3)]
+  }
+
+  expect_cheapest(supplies, demands, costs)
+}
+
+// The last supply can only go straight across, which pushes each of the others off its cheap route.
+test "no chain of savings outweighs a bar" {
+  count = each(1, 2, 3, 40)
+  costs = List.filled_by(count * count, at => match at % count - at / count {
+    0 => some(Int.max_value())
+    1 => some(Int.min_value())
+    else => none
+  })
+
+  ones = List.filled(count, Count(1))
+  expect transfers_for(ones, ones, costs)
+    == List.filled_by(count, i => Transfer { from: i, to: i, amount: 1 })
+}
+
+test "if the bars leave no way, the transfers carry all that they can" {
+  expect transfers_for([1], [1], [none]).is_empty()
+  expect transfers_for([1, 3], [2, 2], [Int.min_value(), Int.max_value(), Int.max_value(), none])
+    == [Transfer { from: 0, to: 1, amount: 1 }, Transfer { from: 1, to: 0, amount: 2 }]
 }
