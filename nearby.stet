@@ -5,12 +5,14 @@ import ./costs { Costs }
 import ./shortest { rise }
 import ./simplex { Solution }
 import ./transport { Share, Transfer, are_ordered, can_move, is_downhill, received, sent, settles }
+import ./traps
 
 // `prices` has one for each option, and shows that no other transfers are shorter.
 pub data Nearest { transfers: List<Transfer>, prices: ProofOnly<List<i128>> }
 
-// Asks for the distance once for each pair of an option that shrank and one that grew.
-pub fn transfers<E>(shares: [Share], distance: fn(Size, Size) -> Int fails E) -> Nearest {
+// Asks for the distance once for each pair of an option that shrank and one that grew. None
+// bars the route, and this fails with a Trap if the bars leave no way.
+pub fn transfers<E>(shares: [Share], distance: fn(Size, Size) -> Int? fails E) -> Nearest {
   claim if succeeds {
     settles(result.transfers, shares) and are_ordered(result.transfers)
   }
@@ -41,9 +43,14 @@ pub fn transfers<E>(shares: [Share], distance: fn(Size, Size) -> Int fails E) ->
 
   found.sort_by(transfer => (transfer.from, transfer.to))
 
-  // The solver isn't proved, so these keep a bug in it from ever skewing the odds, or sending
-  // people farther than they need go.
-  if not is_settlement(found, shares) { panic("the nearest transfers don't add up") }
+  // The solver isn't proved, so these keep a bug in it from ever skewing the odds, refusing a
+  // plan that exists, crossing a bar, or sending people farther than they need go.
+  if not is_settlement(found, shares) {
+    trap = traps.find(shares, shrunk, grown, costs, solution.transfers)
+    if not trap.holds(shares, shrunk, grown, costs) { panic("the nearest transfers don't add up") }
+    fail trap
+  }
+
   if not is_cheapest(solution, costs) { panic("the transfers aren't the nearest") }
   spec prices = range_list(0, shares.size).map(i => {
     side = if shares[i].after < shares[i].before {
@@ -99,11 +106,14 @@ spec fn lists_once(options: [Size], shares: [Share], is_wanted: fn(Share) -> Boo
 }
 
 // Between these two options, the price rises by no more than the distance, and by exactly that if a
-// transfer leads there.
-pub spec fn Nearest.is_priced(self, from: Int, to: Int, distance: Int) -> Bool {
-  rise(@prices, from, to) <= distance and every transfer in @transfers {
-    if transfer.from == from and transfer.to == to { rise(@prices, from, to) == distance }
-  }
+// transfer leads there. None does if the route is barred.
+pub spec fn Nearest.is_priced(self, from: Int, to: Int, distance: Int?) -> Bool {
+  (if distance is some(length) { rise(@prices, from, to) <= length })
+    and every transfer in @transfers {
+      if transfer.from == from and transfer.to == to {
+        distance is some(length) and rise(@prices, from, to) == length
+      }
+    }
 }
 
 fn is_settlement(proposed: [Transfer], shares: [Share]) -> Bool {

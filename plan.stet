@@ -6,9 +6,11 @@ import ./coupling { arrivals, is_coupling, is_maximal, only_the_surplus_moves, s
 import ./fraction { Fraction, adds_over_whole, expands }
 import ./lottery { Lottery }
 import ./nearby
+import ./redraw { NoWayOut }
 import ./shortest { nothing_is_shorter, rise, travel }
 import ./tickets { Count }
 import ./transport { Share, can_move, has_equal_totals, total_surplus }
+import ./traps { Trap }
 import ./weights { Weights }
 
 // An option's position in `shares` is its number in the lotteries. Only a nearby plan has prices,
@@ -67,11 +69,41 @@ pub fn Plan.nearby<Option: Key + Copy + Owned, E>(
     }
   }
 
+  Plan.nearby_with_bars(before, after, (from, to) => distance(from, to)) catch NoWayOut(_) {
+    panic("there's always a plan if nothing is barred")
+  }
+}
+
+// Like `Plan.nearby`, but `distance(from, to)` may return none for "never", which bars that route
+// in that direction. The plan is the nearest of those that move as few members and use no barred
+// route. If there isn't one, this fails, and doesn't move more members to get around the bars.
+pub fn Plan.nearby_with_bars<Option: Key + Copy + Owned, E>(
+  before: Weights<Option>,
+  after: Weights<Option>,
+  distance: fn(Option, Option) -> Int? fails E,
+) -> Plan<Option> fails E | NoWayOut<Option> {
+  claim if succeeds { result.is_between(before, after) }
+
+  claim if succeeds {
+    every from in 0..result.shares.size {
+      every to in 0..result.shares.size {
+        if can_move(result.shares.values(), from, to) {
+          distance(result.shares.key_at(from), result.shares.key_at(to)) returns length
+            and result.is_priced(from, to, length)
+        }
+      }
+    }
+  }
+
   ticket_count: Count = i128(before.total) * after.total
   shares = common_shares(before, after)
   numbered = shares.values()
-  nearest =
-    nearby.transfers(numbered, (from, to) => distance(shares.key_at(from), shares.key_at(to)))
+  nearest = nearby.transfers(numbered, (from, to) => {
+    distance(shares.key_at(from), shares.key_at(to))
+  }) catch Trap(trap) {
+    fail NoWayOut { options: trap.options(shares) }
+  }
+
   lotteries = coupling.build(numbered, nearest.transfers)
   prove numbered.sum(share => share.before) == ticket_count
   proof only_the_surplus_moves(lotteries, numbered)
@@ -182,11 +214,15 @@ pub spec fn Plan.is_shortest(self, table: Map<(Option, Option), Int>) -> Bool {
 }
 
 // Between these two options, the price rises by no more than the distance, and by exactly that if
-// any ticket leads there.
-spec fn Plan.is_priced(self, from: Int, to: Int, distance: Int) -> Bool {
+// any ticket leads there. None does if the route is barred.
+spec fn Plan.is_priced(self, from: Int, to: Int, distance: Int?) -> Bool {
   0 <= from < @lotteries.size
-    and rise(@prices, from, to) <= distance
-    and (@lotteries[from].tickets_for(to) == 0 or rise(@prices, from, to) == distance)
+    and if distance is some(length) {
+      rise(@prices, from, to) <= length
+        and (@lotteries[from].tickets_for(to) == 0 or rise(@prices, from, to) == length)
+    } else {
+      @lotteries[from].tickets_for(to) == 0
+    }
 }
 
 pub spec fn Plan.has_prices(self, table: Map<(Option, Option), Int>) -> Bool {

@@ -21,3 +21,16 @@ pub type Redrawn<Option: Key + Copy + Owned> = plan.Redrawn<Option>
 pub type Move<Option: Key + Copy + Owned> = plan.Move<Option>
 pub type UnknownOption = plan.UnknownOption
 pub type StuckBits = tickets.StuckBits
+
+// The bars leave no plan. These options' combined share falls, so some members have to leave them,
+// but every route from one of them that shrank to another option that grew is barred.
+//
+// It's declared here because a `catch` can't name a generic type by an alias.
+pub data NoWayOut<Option: Key + Copy + Owned> { options: List<Option> }
+
+pub NoWayOut<Option: Key + Copy + Owned> is Shown {
+  fn text(self) -> Text {
+    "members have to leave a group of {@options.size.with_noun("option", "options")}, "
+      + "but every route out is barred"
+  }
+}

@@ -59,3 +59,13 @@ pub fn Trap.holds(self, shares: [Share], shrunk: [Size], grown: [Size], costs: C
 
   loss > 0
 }
+
+// Returns the options in the group, given all of them in order.
+pub fn Trap.options<Option: Key + Copy + Owned>(self, shares: Map<Option, Share>) -> List<Option> {
+  var options = List<Option>()
+  for number, is_inside in @is_inside {
+    if is_inside { options.push(shares.key_at(number)) }
+  }
+
+  options
+}

@@ -1,7 +1,7 @@
 import random
 import redraw { Fraction, Move, Plan, StuckBits, UnknownOption, Weights }
 import ../helpers { OutOfBits, Script }
-import ./cases { is_near, numbered }
+import ./cases { is_near, lettered, numbered }
 
 // Redraws many times, and expects just these results, each with a chance of 1 in its number.
 fn expect_odds(plan: Plan<Text>, members: Str, odds: [(Str, Int)]) {
@@ -13,13 +13,6 @@ fn expect_odds(plan: Plan<Text>, members: Str, odds: [(Str, Int)]) {
 
   expect seen.size == odds.size
   for (result, one_in) in odds { expect is_near(seen.get(result) else 0, 4000, one_in) }
-}
-
-// Each letter is an option, and its weight is how often it's written.
-fn lettered(letters: Str) -> Weights<Text> {
-  var by_option = Map<Text, Int>()
-  for letter in letters.chars { by_option.increment("{letter}") }
-  Weights<Text>.new(by_option.into_list())
 }
 
 test "going from twelve servers to sixteen takes 60 moves, and leaves 15 on each" (seed: Int) {

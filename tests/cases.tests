@@ -21,7 +21,14 @@ pub fn numbered(weights: [Int]) -> Weights<Int> {
   Weights<Int>.new(List.filled_by(weights.size, i => (i, weights[i])))
 }
 
-pub fn route_lines(plan: Plan<Int>) -> List<Text> {
+// Each letter is an option, and its weight is how often it's written.
+pub fn lettered(letters: Str) -> Weights<Text> {
+  var by_option = Map<Text, Int>()
+  for letter in letters.chars { by_option.increment("{letter}") }
+  Weights<Text>.new(by_option.into_list())
+}
+
+pub fn route_lines<T: Key + Copy + Owned + Shown>(plan: Plan<T>) -> List<Text> {
   plan.routes().map(route => "{route.from}>{route.to} {route.share} {route.chance}")
 }
 

@@ -99,7 +99,7 @@ test "the distance's own failure reaches the caller" {
 }
 
 // Many plans tie here, so this notices any change in which of them the solver picks.
-fn tied_plans(plan_for: fn(Weights<Int>, Weights<Int>, [Int]) -> Plan<Int>) -> Text {
+fn tied_plans<E>(plan_for: fn(Weights<Int>, Weights<Int>, [Int]) -> Plan<Int> fails E) -> Text {
   var rng = random.new(7), lines = List<Text>()
   for round in 0..300 {
     before = numbered(List.filled_by(rng.between(1, 30), _ => rng.between(1, 3)))
@@ -117,5 +117,11 @@ const earlier_tied_plans = "fad628c71e3f022f"
 test "ties are settled as they always have been" {
   expect tied_plans((before, after, distances) => {
     Plan.nearby(before, after, (from, to) => distances[30 * from + to])
+  }) == earlier_tied_plans
+}
+
+test "with nothing barred, ties are settled in the same way" {
+  expect tied_plans((before, after, distances) => {
+    Plan.nearby_with_bars(before, after, (from, to) => distances[30 * from + to])
   }) == earlier_tied_plans
 }

@@ -1,0 +1,101 @@
+import random
+import redraw { Fraction, NoWayOut, Plan, Weights }
+import ../helpers { Script }
+import ./cases { lettered, numbered, route_lines }
+
+// Plans between lettered options. `rows` has the distances from a, b and so on to x, y and so on.
+fn plan_for(before: Str, after: Str, rows: [List<Int?>]) -> Plan<Text> {
+  Plan.nearby_with_bars(lettered(before), lettered(after), (from, to) => {
+    rows[from[0] - 'a'][to[0] - 'x']
+  })
+}
+
+test "a barred route isn't taken, though one with a large distance is" {
+  plan = plan_for("ab", "xy", [[none, 60], [60, 0]])
+  expect route_lines(plan) == ["a>y 1/2 1", "b>x 1/2 1"]
+
+  var no_bits = Script { words: [] }
+  expect plan.redraw(["a", "b"], () => no_bits.next()).assignments == ["y", "x"]
+  expect plan.redraw_balanced(["a", "b"], () => no_bits.next()).assignments == ["y", "x"]
+  expect route_lines(plan_for("ab", "xy", [[100, 60], [60, 0]])) == ["a>x 1/2 1", "b>y 1/2 1"]
+}
+
+test "the largest saving doesn't outweigh a bar, and the largest distance isn't one" {
+  (least, most) = (Int.min_value(), Int.max_value())
+  expect route_lines(plan_for("ab", "xy", [[none, most], [most, least]]))
+    == ["a>y 1/2 1", "b>x 1/2 1"]
+}
+
+test "a balanced redraw keeps to the open routes" (seed: Int) {
+  plan = plan_for("aaab", "xyzz", [[none, 1, 2], [5, 0, 0]])
+  expect route_lines(plan) == ["a>y 1/4 1/3", "a>z 1/2 2/3", "b>x 1/4 1"]
+
+  var rng = random.new(seed)
+  members = List.filled(30, Text("a")) + List.filled(10, Text("b"))
+  next = plan.redraw_balanced(members, () => rng.next()).assignments
+  expect next[..30].sorted().join("") == "y".repeat(10) + "z".repeat(20)
+  expect next[30..].join("") == "x".repeat(10)
+}
+
+test "the plan is the nearest of those that are left" {
+  expect route_lines(plan_for("abc", "xyz", [[none, 1, 4], [2, 0, 7], [3, 6, 0]]))
+    == ["a>y 1/3 1", "b>x 1/3 1", "c>z 1/3 1"]
+}
+
+test "staying put and the way back are never asked about, so they bar nothing" {
+  var asked = List<Text>()
+  plan = Plan.nearby_with_bars(lettered("aabc"), lettered("abcc"), (from, to) => {
+    asked.push("{from}>{to}")
+    if from == "a" and to == "c" { 7 } else { none }
+  })
+
+  expect asked == ["a>c"]
+  expect route_lines(plan) == ["a>c 1/4 1/2"] and plan.turnover() == Fraction(1, 4)
+  expect plan.expected_moves(["a", "a", "b", "c"]) == Fraction(1, 1)
+}
+
+test "a refusal names the options that are shut in, and no others" {
+  expect plan_for("a", "x", [[none]]) fails NoWayOut { options: ["a"] }
+  expect plan_for("abc", "xyz", [[1, none, none], [1, none, none], [1, 1, 1]]) fails NoWayOut {
+    options: ["a", "b", "x"],
+  }
+
+  // Everyone has a route here, but none leads to y.
+  expect plan_for("ab", "xy", [[1, none], [1, none]]) fails NoWayOut { options: ["a", "b", "x"] }
+}
+
+test "a refusal says what's wrong" {
+  expect "{NoWayOut<Int> { options: [1, 2] }}"
+    == "members have to leave a group of 2 options, but every route out is barred"
+}
+
+// Option 1 stays level, grows or shrinks, and each time could pass on the members that it's sent.
+test "nobody extra is moved to get around a bar" {
+  (before, after) = each(([1, 1, 0], [0, 1, 1]), ([2, 1, 0], [0, 2, 1]), ([1, 2, 0], [0, 1, 2]))
+  expect Plan.nearby_with_bars(numbered(before), numbered(after), (from, to) => {
+    if (from, to) == (0, 2) { none } else { 1 }
+  }) fails NoWayOut { .. }
+}
+
+test "one ticket too few is refused" {
+  most = Int.max_value()
+  (before, after) = (numbered([most - 1, 1]), numbered([0, 0, most - 2, 1]))
+  expect Plan.nearby_with_bars(before, after, (from, to) => {
+    if (from, to) == (0, 3) { none } else { 1 }
+  }) fails NoWayOut { options: [0, 2] }
+}
+
+// This wouldn't compile if `Plan.nearby` could refuse.
+fn plan_by_numbers(before: Weights<Int>, after: Weights<Int>) -> Plan<Int> fails nothing {
+  Plan.nearby(before, after, (from, to) => to - from)
+}
+
+test "a caller whose distances are all numbers has no new failure to handle" {
+  expect route_lines(plan_by_numbers(numbered([1]), numbered([0, 1]))) == ["0>1 1 1"]
+}
+
+test "a refusal that the distance fails with is passed on like any other failure" {
+  expect Plan.nearby(numbered([1]), numbered([0, 1]), (_, _) => fail NoWayOut<Int> {
+    options: [7],
+  }) fails NoWayOut { options: [7] }
+}
