@@ -49,8 +49,15 @@ pub fn cheapest(supplies: [Count], demands: [Count], costs: Costs) -> Solution {
 }
 
 fn solve(supplies: [Count], demands: [Count], costs: Table) -> Solution {
-  var tree = Tree.new(supplies, demands, costs), cursor: Size = 0
-  while tree.find_shortcut(costs, edit cursor) is some(shortcut) { tree.pivot(shortcut) }
+  var tree = Tree.new(supplies, demands, costs)
+
+  // Nearly all the time is spent here, so a problem with no bars gets a loop that looks for none.
+  if costs.bars.is_empty() {
+    tree.improve(costs.cells, _ => false)
+  } else {
+    tree.improve(costs.cells, cell => costs.bars.has(cell))
+  }
+
   Solution {
     transfers: tree.transfers(),
     supply_prices: List.filled_by(supplies.size, source => tree.price(source)),
@@ -105,20 +112,30 @@ fn Tree.depth(self, node: Size) -> Size {
   if @is_sink(node) { @depths[@nodes[node].parent] + 1 } else { @depths[node] }
 }
 
+fn Tree.improve(edit self, costs: [Int], is_barred: fn(Int) -> Bool) {
+  var cursor: Size = 0
+  while @find_shortcut(costs, is_barred, edit cursor) is some(shortcut) { @pivot(shortcut) }
+}
+
 // Searches a block of sinks at a time, going on from the cursor, and returns the best shortcut in
 // the first block that has any. If there's none at all, the prices show that the tree is optimal.
 // `costs` has a row for each sink, and the cursor is the number of a row.
-fn Tree.find_shortcut(self, costs: Table, edit cursor: Size) -> Shortcut? {
+fn Tree.find_shortcut(
+  self,
+  costs: [Int],
+  is_barred: fn(Int) -> Bool,
+  edit cursor: Size,
+) -> Shortcut? {
   sink_count = @nodes.size - @root - 1
-  block_size = costs.cells.size.isqrt()
+  block_size = costs.size.isqrt()
   var best = Shortcut { source: 0, sink: 0, cost: 0, saving: 0 }
   for searched in 0..sink_count {
     if best.saving > 0 and searched * @root >= block_size { break }
     sink = @root + 1 + cursor
     sink_price = @price(sink)
-    for source, cost in costs.cells[cursor * @root..(cursor + 1) * @root] {
+    for source, cost in costs[cursor * @root..(cursor + 1) * @root] {
       saving = sink_price - @prices[source] - cost
-      if saving > best.saving and not costs.bars.has(cursor * @root + source) {
+      if saving > best.saving and not is_barred(cursor * @root + source) {
         best = Shortcut { source, sink, cost, saving }
       }
     }

@@ -93,7 +93,8 @@ test "no empty arc ever points down, so the solver can't cycle" (seed: Int) {
   costs =
     Costs.new(6, 6, (_, _) => if rng.below(4) < barred_in_four { none } else { rng.below(4) }).table
   var tree = Tree.new(parts(8, 6, edit rng), parts(8, 6, edit rng), costs), cursor: Size = 0
-  while tree.find_shortcut(costs, edit cursor) is some(shortcut) {
+  while tree.find_shortcut(costs.cells, cell => costs.bars.has(cell), edit cursor)
+      is some(shortcut) {
     tree.pivot(shortcut)
     expect tree.nodes[tree.root + 1..].all(sink => sink.flow > 0)
   }
