@@ -55,6 +55,19 @@ fn time_nearby(removed: Size, added: Size, edit rng: random.Rng) {
   Console.print("{removed} options to {added} nearby: {plan.routes().size} routes in {elapsed}")
 }
 
+// The distances are random, and so is the half of the routes that's barred.
+fn time_barred(options: Size, edit rng: random.Rng) {
+  (before, after) =
+    (random_weights(0, options, edit rng), random_weights(options, options, edit rng))
+  start = Clock.monotonic()
+  plan = Plan.nearby_with_bars(before, after, (_, _) => {
+    if rng.below(2) == 0 { none } else { rng.below(10_000) }
+  })
+
+  elapsed = Clock.monotonic() - start
+  Console.print("{options} options to as many, with bars: {plan.routes().size} routes in {elapsed}")
+}
+
 fn main() {
   var rng = random.new(1)
   for options in [100, 1_000_000] { time_redraw(options, 10_000_000, edit rng) }
@@ -73,4 +86,6 @@ fn main() {
   ] {
     time_nearby(removed, added, edit rng)
   }
+
+  for options in [1000, 3000] { time_barred(options, edit rng) }
 }

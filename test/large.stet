@@ -1,9 +1,10 @@
 // Runs large inputs through the built package, and checks the answers another way.
 
 import random
-import redraw { Plan, Weights }
+import redraw { Fraction, NoWayOut, Plan, Weights }
 
 data Mismatch { what: Text }
+data TooSlow { took: Duration }
 
 fn random_weights(first: Int, count: Size, edit rng: random.Rng) -> Weights<Int> {
   most = Int.max_value() / count
@@ -52,6 +53,55 @@ fn check_close_distances(count: Size, far: Int, edit rng: random.Rng) {
   }
 }
 
+// A thousand equal options give way to a thousand others. `distance` numbers each side from 0.
+fn replace_a_thousand(distance: fn(Int, Int) -> Int?) -> Plan<Int> {
+  before = Weights<Int>.new(List.filled_by(1000, i => (i, 1)))
+  after = Weights<Int>.new(List.filled_by(1000, j => (1000 + j, 1)))
+  Plan.nearby_with_bars(before, after, (from, to) => distance(from, to - 1000))
+}
+
+fn by_last_digit(i: Int, j: Int) -> Int? {
+  if j % 10 == (i + 1) % 10 { (i - j).pow(2) } else { none }
+}
+
+fn check_mostly_barred() {
+  start = Clock.monotonic()
+  plan = replace_a_thousand(by_last_digit)
+  took = Clock.monotonic() - start
+  if took >= 10s { fail TooSlow { took } }
+
+  wanted = List.filled_by(1000, i => (i, if i % 10 == 9 { i - 9 } else { i + 1 }, Fraction(1, 1)))
+  if plan.routes().map(route => (route.from, route.to - 1000, route.chance)) != wanted {
+    fail Mismatch { what: "routes between last digits" }
+  }
+}
+
+// Closing the way to new 0 leaves the hundred old options that end in 9 with 99 places to go.
+fn check_refusal() {
+  _ = replace_a_thousand((i, j) => if j == 0 {
+    none
+  } else {
+    by_last_digit(i, j)
+  }) catch NoWayOut(e) {
+    wanted = List.filled_by(100, i => 10 * i + 9) + List.filled_by(99, j => 1010 + 10 * j)
+    if e.options != wanted { fail Mismatch { what: "options that are shut in" } }
+    return
+  }
+
+  fail Mismatch { what: "a plan that fills a closed option" }
+}
+
+// Crossing one bar, from the last option to the first, would save the most that there is 999 times.
+fn check_long_chain() {
+  plan = replace_a_thousand((i, j) => {
+    if j == i { Int.max_value() } else if j == i + 1 { Int.min_value() } else { none }
+  })
+
+  if plan.routes().any(route => route.to != 1000 + route.from) {
+    fail Mismatch { what: "routes along a chain" }
+  }
+}
+
 fn main() {
   var rng = random.new(1)
   check_many_members(edit rng)
@@ -62,4 +112,8 @@ fn main() {
   for far in [Int.min_value() + 1, 1, Int.max_value()] {
     check_close_distances(1000, far, edit rng)
   }
+
+  check_mostly_barred()
+  check_refusal()
+  check_long_chain()
 }
