@@ -4,7 +4,10 @@ import bitset { BitSet }
 
 // Every Int is a cost, so the bars are kept beside the cells, and take no memory if there are none.
 // A barred cell holds the largest Int, only so that the solver seldom has to look up its bar.
-pub data Table { cells: List<Int>, bars: BitSet }
+pub type Table { pub readonly cells: List<Int>, pub readonly bars: BitSet }
+  claim every index: Int {
+    if @bars.has(index) { index < @cells.size }
+  }
 
 // The table has a row for each item on the larger side, which is how the solver reads them.
 pub type Costs {
@@ -56,6 +59,9 @@ fn Table.at(self, index: Size) -> Int? {
 }
 
 fn Table.push(edit self, cost: Int?) {
+  claim @cells.size == old @cells.size + 1 and @at(old @cells.size) == cost
+  claim every index in 0..old @cells.size { @at(index) == (old self).at(index) }
+
   if cost is none { @bars.add(@cells.size) }
   @cells.push(cost else Int.max_value())
 }

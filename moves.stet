@@ -135,12 +135,13 @@ spec fn Plan.is_first_unknown(self, assignments: [Option], member: Int) -> Bool 
 }
 
 // A member ends on an option that has a new weight, and only moves from one that shrank to one that
-// grew.
+// grew, and that some ticket leads to.
 pub spec fn Plan.allows(self, from: Option, to: Option) -> Bool {
   source = share_of(@shares, from)
   target = share_of(@shares, to)
   target.after > 0
     and (from == to or (source.after < source.before and target.after > target.before))
+    and (from == to or @tickets_between(from, to) > 0)
 }
 
 // The moves list each member whose option differs between the two lists, once and in order.

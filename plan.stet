@@ -203,12 +203,42 @@ spec fn option_order<Option: Key + Copy + Owned>(
     + after.by_option.keys().filter(option => not before.by_option.has(option))
 }
 
-// No other way to deal out the tickets moves as few members over a shorter distance.
-pub spec fn Plan.is_shortest(self, table: Map<(Option, Option), Int>) -> Bool {
+// No other way to deal out the tickets avoids the bars, and moves as few members over a shorter
+// distance.
+pub spec fn Plan.is_shortest(
+  self,
+  table: Map<(Option, Option), Int>,
+  bars: Set<(Option, Option)>,
+) -> Bool {
   every other: List<Lottery> {
-    if is_coupling(other, @shares.values()) and staying(other) >= staying(@lotteries) {
+    if @is_rival(other, bars) {
       travel(@lotteries, (from, to) => looked_up(table, @shares, from, to))
         <= travel(other, (from, to) => looked_up(table, @shares, from, to))
+    }
+  }
+}
+
+spec fn Plan.is_rival(self, other: [Lottery], bars: Set<(Option, Option)>) -> Bool {
+  is_coupling(other, @shares.values())
+    and staying(other) >= staying(@lotteries)
+    and every from in 0..@shares.size {
+      every to in 0..@shares.size {
+        if from != to and @is_barred(bars, from, to) { other[from].tickets_for(to) == 0 }
+      }
+    }
+}
+
+spec fn Plan.is_barred(self, bars: Set<(Option, Option)>, from: Int, to: Int) -> Bool {
+  0 <= from < @shares.size
+    and 0 <= to < @shares.size
+    and bars.has((@shares.key_at(from), @shares.key_at(to)))
+}
+
+// No ticket leads along a barred route. Staying put isn't a route.
+pub spec fn Plan.avoids(self, bars: Set<(Option, Option)>) -> Bool {
+  every from: Option {
+    every to: Option {
+      if from != to and bars.has((from, to)) { @tickets_between(from, to) == 0 }
     }
   }
 }
@@ -225,11 +255,19 @@ spec fn Plan.is_priced(self, from: Int, to: Int, distance: Int?) -> Bool {
     }
 }
 
-pub spec fn Plan.has_prices(self, table: Map<(Option, Option), Int>) -> Bool {
+pub spec fn Plan.has_prices(
+  self,
+  table: Map<(Option, Option), Int>,
+  bars: Set<(Option, Option)>,
+) -> Bool {
   every from in 0..@shares.size {
     every to in 0..@shares.size {
       if can_move(@shares.values(), from, to) {
-        @is_priced(from, to, looked_up(table, @shares, from, to))
+        if @is_barred(bars, from, to) {
+          @is_priced(from, to, none)
+        } else {
+          @is_priced(from, to, looked_up(table, @shares, from, to))
+        }
       }
     }
   }
@@ -238,13 +276,14 @@ pub spec fn Plan.has_prices(self, table: Map<(Option, Option), Int>) -> Bool {
 pub proof fn priced_is_shortest<Option: Key + Copy + Owned>(
   plan: Plan<Option>,
   table: Map<(Option, Option), Int>,
+  bars: Set<(Option, Option)>,
 ) {
-  require plan.has_prices(table)
+  require plan.has_prices(table, bars)
 
-  claim plan.is_shortest(table)
+  claim plan.is_shortest(table, bars) and plan.avoids(bars)
 
   prove every other: List<Lottery> {
-    if is_coupling(other, plan.shares.values()) and staying(other) >= staying(plan.lotteries) {
+    if plan.is_rival(other, bars) {
       travel(plan.lotteries, (from, to) => looked_up(table, plan.shares, from, to))
         <= travel(other, (from, to) => looked_up(table, plan.shares, from, to))
     }

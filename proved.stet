@@ -3,7 +3,7 @@
 
 import random
 import ./plan {
-  Plan, Redrawn, are_differences, lost_share, priced_is_shortest, turnover_is_the_lost_share,
+  Plan, Redrawn, Route, are_differences, lost_share, priced_is_shortest, turnover_is_the_lost_share,
 }
 import ./tickets
 import ./weights { Weights }
@@ -25,14 +25,22 @@ pub proof fn odds_follow_the_weights(
   claim plan.tickets_staying(option) == min(old_share, new_share)
 }
 
-// Plans and redraws as a user would, by distance or not.
+// Plans and redraws as a user would, by distance or not, and with bars or without.
 pub fn plan_and_redraw(
   before: Weights<Int>,
   after: Weights<Int>,
   distances: Map<(Int, Int), Int>?,
+  bars: Set<(Int, Int)>,
   assignments: [Int],
   edit rng: random.Rng,
 ) -> Redrawn<Int> {
+  // Whatever the bits are, nobody is moved along a barred route.
+  claim if succeeds {
+    every member, option in assignments {
+      result.assignments[member] == option or not bars.has((option, result.assignments[member]))
+    }
+  }
+
   // Nobody leaves an option whose share stayed level or grew.
   claim if succeeds {
     every member, option in assignments {
@@ -86,12 +94,7 @@ pub fn plan_and_redraw(
   // No word is used twice, and none is skipped.
   claim before tickets.ticket_for(_, _, _) { fresh_word.calls.size == tickets.next_word.calls.size }
 
-  chosen = if distances is some(table) {
-    Plan.nearby(before, after, (from, to) => table[(from, to)])
-  } else {
-    Plan.new(before, after)
-  }
-
+  chosen = any_plan(before, after, distances, bars)
   proof turnover_is_the_lost_share(chosen, before, after)
   chosen.redraw(assignments, () => fresh_word(edit rng))
 }
@@ -101,9 +104,17 @@ pub fn plan_and_balance(
   before: Weights<Int>,
   after: Weights<Int>,
   distances: Map<(Int, Int), Int>?,
+  bars: Set<(Int, Int)>,
   assignments: [Int],
   edit rng: random.Rng,
 ) -> Redrawn<Int> {
+  // Whatever the bits are, nobody is moved along a barred route.
+  claim if succeeds {
+    every member, option in assignments {
+      result.assignments[member] == option or not bars.has((option, result.assignments[member]))
+    }
+  }
+
   // Nobody leaves an option whose share stayed level or grew.
   claim if succeeds {
     every member, option in assignments {
@@ -128,14 +139,24 @@ pub fn plan_and_balance(
     any option in assignments { before.weight(option) == 0 and after.weight(option) == 0 }
   }
 
-  chosen = if distances is some(table) {
-    Plan.nearby(before, after, (from, to) => table[(from, to)])
-  } else {
-    Plan.new(before, after)
-  }
-
+  chosen = any_plan(before, after, distances, bars)
   proof turnover_is_the_lost_share(chosen, before, after)
   chosen.redraw_balanced(assignments, () => rng.next())
+}
+
+fn any_plan(
+  before: Weights<Int>,
+  after: Weights<Int>,
+  distances: Map<(Int, Int), Int>?,
+  bars: Set<(Int, Int)>,
+) -> Plan<Int> {
+  claim if succeeds { result.is_between(before, after) and result.avoids(bars) }
+
+  if not bars.is_empty() {
+    return plan_with_bars(before, after, distances else Map(), bars)
+  }
+
+  if distances is some(table) { plan_nearby(before, after, table) } else { Plan.new(before, after) }
 }
 
 fn fresh_word(edit rng: random.Rng) -> u64 { rng.next() }
@@ -146,11 +167,40 @@ pub fn plan_nearby(
   after: Weights<Int>,
   distances: Map<(Int, Int), Int>,
 ) -> Plan<Int> {
-  claim result.is_between(before, after) and result.is_shortest(distances)
+  claim result.is_between(before, after) and result.is_shortest(distances, Set())
 
   chosen = Plan.nearby(before, after, (from, to) => distances.get((from, to)) else 0)
-  proof priced_is_shortest(chosen, distances)
+  proof priced_is_shortest(chosen, distances, Set())
   chosen
+}
+
+// The plan uses no barred route, and is the shortest of those that move as few members and use
+// none.
+pub fn plan_with_bars(
+  before: Weights<Int>,
+  after: Weights<Int>,
+  distances: Map<(Int, Int), Int>,
+  bars: Set<(Int, Int)>,
+) -> Plan<Int> {
+  claim if succeeds {
+    result.is_between(before, after) and result.avoids(bars) and result.is_shortest(distances, bars)
+  }
+
+  chosen = Plan.nearby_with_bars(before, after, (from, to) => {
+    if bars.has((from, to)) { none } else { some(distances.get((from, to)) else 0) }
+  })
+
+  proof priced_is_shortest(chosen, distances, bars)
+  chosen
+}
+
+pub fn list_routes(plan: Plan<Int>, bars: Set<(Int, Int)>) -> List<Route<Int>> {
+  // A barred route isn't listed.
+  claim if plan.avoids(bars) {
+    every route in result { not bars.has((route.from, route.to)) }
+  }
+
+  plan.routes()
 }
 
 // A generic function's claims are only proved if something calls it.

@@ -14,7 +14,8 @@ pub spec fn travel(lotteries: [Lottery], distance: fn(Int, Int) -> Int) -> Int {
   options.sum(from => options.sum(to => leaving(lotteries, from, to) * distance(from, to)))
 }
 
-// No coupling that keeps as many tickets in place travels less than one that has such prices.
+// No coupling that keeps as many tickets in place travels less than one that has such prices. They
+// needn't hold on a route that neither coupling takes, such as a barred one.
 pub proof fn nothing_is_shorter(
   best: [Lottery],
   other: [Lottery],
@@ -27,7 +28,7 @@ pub proof fn nothing_is_shorter(
   require every from in 0..shares.size {
     every to in 0..shares.size {
       if can_move(shares, from, to) {
-        rise(prices, from, to) <= distance(from, to)
+        (flow(other, from, to) == 0 or rise(prices, from, to) <= distance(from, to))
           and (flow(best, from, to) == 0 or rise(prices, from, to) == distance(from, to))
       }
     }
