@@ -5,7 +5,7 @@ import ./costs { Costs }
 import ./shortest { rise }
 import ./simplex { Solution }
 import ./transport { Share, Transfer, are_ordered, can_move, is_downhill, received, sent, settles }
-import ./traps
+import ./traps { Trap }
 
 // `prices` has one for each option, and shows that no other transfers are shorter.
 pub data Nearest { transfers: List<Transfer>, prices: ProofOnly<List<i128>> }
@@ -22,6 +22,16 @@ pub fn transfers<E>(shares: [Share], distance: fn(Size, Size) -> Int? fails E) -
       every to in 0..shares.size {
         if can_move(shares, from, to) {
           distance(from, to) returns length and result.is_priced(from, to, length)
+        }
+      }
+    }
+  }
+
+  claim if fails Trap(trap) {
+    trap.loses(shares) and every from in 0..shares.size {
+      every to in 0..shares.size {
+        if can_move(shares, from, to) and trap.has(from) and not trap.has(to) {
+          distance(from, to) returns length and length is none
         }
       }
     }

@@ -95,6 +95,21 @@ pub fn Plan.nearby_with_bars<Option: Key + Copy + Owned, E>(
     }
   }
 
+  // A refusal is true: the options that it names lose more than they gain, and have no way out.
+  claim if fails NoWayOut(refusal) {
+    refusal.options.all_distinct(option => option)
+      and refusal.options.sum(option => loss(before, after, option)) > 0
+      and every from in refusal.options {
+        every to, _ in after.by_option {
+          if loss(before, after, from) > 0
+              and loss(before, after, to) < 0
+              and not refusal.options.has(to) {
+            distance(from, to) returns length and length is none
+          }
+        }
+      }
+  }
+
   ticket_count: Count = i128(before.total) * after.total
   shares = common_shares(before, after)
   numbered = shares.values()
@@ -312,6 +327,15 @@ spec fn looked_up<Option: Key + Copy + Owned>(
 // The fraction is the share of the plan's tickets that don't leave a member where they are.
 pub spec fn Plan.has_turnover(self, turnover: Fraction) -> Bool {
   turnover.equals(@ticket_count - staying(@lotteries), @ticket_count)
+}
+
+// How far an option's share falls, out of `before.total * after.total`. It's negative if it grows.
+pub spec fn loss<Option: Key + Copy + Owned>(
+  before: Weights<Option>,
+  after: Weights<Option>,
+  option: Option,
+) -> Int {
+  before.weight(option) * after.total - after.weight(option) * before.total
 }
 
 // The share that the options lose between them, out of `before.total * after.total`.

@@ -3,8 +3,10 @@
 
 import random
 import ./plan {
-  Plan, Redrawn, Route, are_differences, lost_share, priced_is_shortest, turnover_is_the_lost_share,
+  Plan, Redrawn, Route, are_differences, loss, lost_share, priced_is_shortest,
+  turnover_is_the_lost_share,
 }
+import ./redraw { NoWayOut }
 import ./tickets
 import ./weights { Weights }
 
@@ -184,6 +186,20 @@ pub fn plan_with_bars(
 ) -> Plan<Int> {
   claim if succeeds {
     result.is_between(before, after) and result.avoids(bars) and result.is_shortest(distances, bars)
+  }
+
+  // It's only refused if some members have to leave a group of options, and every way out is
+  // barred.
+  claim if fails NoWayOut(refusal) {
+    refusal.options.all_distinct(option => option)
+      and refusal.options.sum(option => loss(before, after, option)) > 0
+      and every from in refusal.options {
+        every to: Int {
+          if loss(before, after, from) > 0 and loss(before, after, to) < 0 {
+            refusal.options.has(to) or bars.has((from, to))
+          }
+        }
+      }
   }
 
   chosen = Plan.nearby_with_bars(before, after, (from, to) => {

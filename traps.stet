@@ -44,6 +44,14 @@ pub fn find(
 
 // Checks that the group really is a trap.
 pub fn Trap.holds(self, shares: [Share], shrunk: [Size], grown: [Size], costs: Costs) -> Bool {
+  claim if result {
+    @loses(shares) and every from, source in shrunk {
+      every to, target in grown {
+        if @has(source) and not @has(target) { costs.between(from, to) is none }
+      }
+    }
+  }
+
   if @is_inside.size != shares.size { return false }
   for from, source in shrunk {
     if not @is_inside[source] { continue }
@@ -54,18 +62,50 @@ pub fn Trap.holds(self, shares: [Share], shrunk: [Size], grown: [Size], costs: C
 
   var loss: i128 = 0
   for option, share in shares {
+    invariant loss == @loss(shares, option)
+
     if @is_inside[option] { loss += share.before - share.after }
   }
 
   loss > 0
 }
 
+pub spec fn Trap.has(self, option: Int) -> Bool { @is_inside.get(option) else false }
+
+pub spec fn Trap.loses(self, shares: [Share]) -> Bool {
+  @is_inside.size == shares.size and @loss(shares, shares.size) > 0
+}
+
+// How many more tickets the group loses than it gains, among the first `count` options.
+pub spec fn Trap.loss(self, shares: [Share], count: Int) -> Int {
+  range_list(0, count).sum(i => {
+    if @has(i) and shares.get(i) is some(share) { share.before - share.after } else { 0 }
+  })
+}
+
 // Returns the options in the group, given all of them in order.
 pub fn Trap.options<Option: Key + Copy + Owned>(self, shares: Map<Option, Share>) -> List<Option> {
+  require @is_inside.size == shares.size
+
+  claim every i in 0..shares.size { result.has(shares.key_at(i)) == @has(i) }
+  claim result.sum(option => loss_of(shares, option)) == @loss(shares.values(), shares.size)
+  claim result.all_distinct(option => option)
+
   var options = List<Option>()
   for number, is_inside in @is_inside {
+    invariant every i in 0..shares.size {
+      options.has(shares.key_at(i)) == (i < number and @has(i))
+    }
+
+    invariant options.sum(option => loss_of(shares, option)) == @loss(shares.values(), number)
+    invariant options.all_distinct(option => option)
+
     if is_inside { options.push(shares.key_at(number)) }
   }
 
   options
+}
+
+pub spec fn loss_of<Option: Key + Copy + Owned>(shares: Map<Option, Share>, option: Option) -> Int {
+  if shares.get(option) is some(share) { share.before - share.after } else { 0 }
 }
