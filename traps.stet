@@ -44,21 +44,34 @@ pub fn find(
 
 // Checks that the group really is a trap.
 pub fn Trap.holds(self, shares: [Share], shrunk: [Size], grown: [Size], costs: Costs) -> Bool {
+  claim if result { @loses(shares) }
   claim if result {
-    @loses(shares) and every from, source in shrunk {
-      every to, target in grown {
-        if @has(source) and not @has(target) { costs.between(from, to) is none }
-      }
+    every from, source in shrunk {
+      if @has(source) { @shuts_in(from, grown, costs) }
     }
   }
 
   if @is_inside.size != shares.size { return false }
   for from, source in shrunk {
+    invariant every done in 0..from {
+      if @has(shrunk[done]) { @shuts_in(done, grown, costs) }
+    }
+
     if not @is_inside[source] { continue }
     for to, target in grown {
+      invariant @shuts_in(from, grown[..to], costs)
+
       if not @is_inside[target] and costs.between(from, to) is not none { return false }
     }
   }
+
+  @net_loss(shares) > 0
+}
+
+fn Trap.net_loss(self, shares: [Share]) -> i128 {
+  require @is_inside.size == shares.size
+
+  claim result == @loss(shares, shares.size)
 
   var loss: i128 = 0
   for option, share in shares {
@@ -67,10 +80,18 @@ pub fn Trap.holds(self, shares: [Share], shrunk: [Size], grown: [Size], costs: C
     if @is_inside[option] { loss += share.before - share.after }
   }
 
-  loss > 0
+  loss
 }
 
 pub spec fn Trap.has(self, option: Int) -> Bool { @is_inside.get(option) else false }
+
+// From this position, the route to each of these options is barred unless it stays in the group.
+pub spec fn Trap.shuts_in(self, from: Size, grown: [Size], costs: Costs) -> Bool {
+  every to, target in grown {
+    @has(target)
+      or (from < costs.supply_count and to < costs.demand_count and costs.between(from, to) is none)
+  }
+}
 
 pub spec fn Trap.loses(self, shares: [Share]) -> Bool {
   @is_inside.size == shares.size and @loss(shares, shares.size) > 0
