@@ -35,6 +35,7 @@ An option can be any type that can be a Map's key, and a member is a position in
 | `Weights<T>.new(pairs)` | Checks a list of `(option, weight)`. A weight of 0 is the same as leaving the option out, except that the option can't be listed again. It fails with a `WeightsError` for a negative weight, a repeated option, or a total that's 0 or too large for an Int. |
 | `Plan(before, after)` | Plans the fewest moves. The options that shrank fill the ones that grew in order: first the options with an old weight, as `before` lists them, and then the rest, as `after` lists them. |
 | `Plan.nearby(before, after, distance)` | Plans just as few moves, over the least expected distance. `distance(from, to)` returns any Int. |
+| `Plan.nearby_with_bars(before, after, distance)` | The same, but `distance` may return `none` for "never", which [bars the route](#barring-a-route). It fails with `NoWayOut` if the bars leave no plan. |
 | `plan.redraw(assignments, next_bits)` | Returns the new `assignments`, the `moves` and the plan's `turnover`. `next_bits()` returns a random u64. |
 | `plan.redraw_balanced(assignments, next_bits)` | The same, with the same odds for each member, but with [balanced head counts](#balanced-head-counts). |
 | `weights.draw_balanced(count, next_bits)` | A first draw, which returns an option for each of `count` members. `count` is a `Size`, so it can't be negative. |
@@ -45,6 +46,38 @@ An option can be any type that can be a Map's key, and a member is a position in
 Those numbers are each a `Fraction`, with a `numerator` and a `denominator` in lowest terms, and `to_float()`. `redraw` draws members independently, so it's each one's odds that are exact, and the head counts vary as they do in any random draw.
 
 A redraw fails with `UnknownOption` if a member's option has no weight on either side. Any call that takes bits fails with `StuckBits` if 128 draws in a row are unusable, which random bits do with a chance below 2^-128. If your own `next_bits` or `distance` fails, so does the call.
+
+## Barring a route
+
+Some moves aren't allowed at all. With `Plan.nearby_with_bars`, the distance returns an `Int?`, and `none` means "never". Here Paris's data may not go to Boston:
+
+```stet
+import local/redraw { NoWayOut, Plan, Weights }
+
+fn distance(from: Text, to: Text) -> Int? {
+  match (from, to) {
+    ("paris", "boston") => none
+    ("dublin", "cork") => 0
+    else => 60
+  }
+}
+
+fn main() {
+  before = Weights<Text>.new([("paris", 1), ("dublin", 1)])
+  after = Weights<Text>.new([("boston", 1), ("cork", 1)])
+  plan = Plan.nearby_with_bars(before, after, distance) catch NoWayOut(refusal) {
+    Console.print("no way out of {refusal.options}")
+    return
+  }
+
+  // paris -> cork, and dublin -> boston. With 100 in place of none, Paris would go to Boston.
+  for route in plan.routes() { Console.print("{route.from} -> {route.to}") }
+}
+```
+
+A bar is for that direction only, and staying put is never barred. The plan is the nearest of those that use no barred route, so `routes` doesn't list one, and neither redraw takes one. No saving outweighs a bar, and every Int is still a distance. The turnover is the same as without bars, and with nothing barred, the plan is exactly `Plan.nearby`'s.
+
+**The bars may leave no plan.** Members still only go from an option that shrank to one that grew, and nobody extra is moved to get around a bar. If the open routes haven't room for everyone who has to move, the call fails with `NoWayOut`. Its `options` are a group whose combined share falls, though every route from one of them that shrank to another option that grew is barred. Open one of those routes, or give the group more weight.
 
 ## Balanced head counts
 
@@ -79,6 +112,7 @@ These times are from bench/main.stet, with Ints as options.
 | A first draw of a million members over 1,000 options, or their balanced redraw | 0.04 s or 0.08 s |
 | A balanced redraw of ten million members, over 100 options or a million | 0.8 s or 14 s |
 | A nearby plan from 1,000 options to 1,000, or from 3,000 to 3,000 | 0.15 s or 1.7 s |
+| The same with random distances, and half of the routes barred | 0.3 s or 4 s |
 | A nearby plan from 100 options to 100,000 | 4.5 s |
 | `expected_moves` over 10,000 options with unrelated weights | 0.2 s, and it's quadratic in those |
 
@@ -90,6 +124,8 @@ Nearby plans and `expected_moves` are exact at every size, and cost what that ta
 
 A nearby plan needs 8 bytes for each pair of an option that shrank and one that grew, and the program stops if that much memory isn't there. For 100,000 options to 100,000, that's 80 GB. The times above are for similar weights. Very uneven ones can take far longer: 3,000 options to 3,000 took 25 to 50 s, with weights that fall off as 1, 1/2, 1/3 and so on, and squared distances.
 
+Bars add a bit or two for each pair, and nothing if there are none. Bars that force a long chain of reroutings are slow too: where each option had only two routes, and every one had to give up its nearer, 1,000 options to 1,000 took 2 s, and 3,000 to 3,000 took 50 s.
+
 ## What's proved
 
 A plan gives each option a lottery of numbered tickets, and a member goes where their ticket says. These hold for all weights, and proved.stet has the main claims. They're checked with Ints as options.
@@ -99,6 +135,7 @@ A plan gives each option a lottery of numbered tickets, and a member goes where 
 - Each option keeps the smaller of its old and new shares, and no plan could keep more.
 - Whatever the bits are, nobody leaves an option whose share stayed level or grew, and scaling all the weights moves nobody.
 - Everybody leaves an option that was removed, and nobody is sent to one.
+- Whatever the bits are, either redraw only moves a member along one of the plan's routes.
 - The moves are exactly the differences between the old and new assignments, in order.
 - The turnover, from a plan or a redraw, is the share that the options lose between them.
 - `routes` lists each way to move once, and nothing else, with its exact share and chance. `expected_moves` is the sum of each member's chance of leaving.
@@ -110,15 +147,18 @@ A plan gives each option a lottery of numbered tickets, and a member goes where 
 The proofs take it that your bits are random and fresh, and they rely on the claims of std and `big`.
 
 **Checked on every call,** which panics if the check fails:
-- The solver behind `Plan.nearby` isn't proved. One proved check confirms that its answer adds up, so the rules above cover nearby plans too. Another tests the solver's prices against every distance. It's proved that if those pass, no way of dealing out the tickets moves as few members over a shorter distance. That proof is for a `distance` that only looks its answers up.
+- The solver behind nearby plans isn't proved. One proved check confirms that its answer adds up, so the rules above cover nearby plans too. Another tests the solver's prices against every distance. It's proved that if those pass, no way of dealing out the tickets avoids the bars and moves as few members over a shorter distance. It's also proved that `routes` then lists no barred route, and that neither redraw moves anyone along one, whatever the bits are. Those proofs are for a `distance` that only looks its answers up.
+- The search behind `NoWayOut` isn't proved either. It's proved that if its check passes, the options that it names lose more than they gain, and every route from one of them that shrank to another option that grew is barred.
 - The random rounding behind `redraw_balanced` isn't proved, so its counts are checked against their bounds. It's proved that the bounds are exact, and that if the check passes, then in the assignments that you get, the members on each route, the members on each option and the moves in all are each their expected value, rounded down or up.
 - The greatest common divisor in `big` isn't proved, so each division by one is checked to leave no remainder. A fraction's value rests on that.
 
 **Only tested:**
 - That the solver ends, and passes its checks. Its answers are also compared with brute force, and with a search for cheaper reroutings.
+- That bars that leave no plan get a `NoWayOut` and not a panic, and that it names the smallest group that accounts for all the members who can't be placed.
+- That with nothing barred, ties are settled just as they were before there were bars.
 - That balancing changes nobody's odds, and that every order is equally likely, in a first draw and a balanced redraw. On small inputs, the rounding and the shuffle are each followed through every way that their choices can fall, and the odds are compared exactly. Whole calls are tested by sampling.
 - That the rounding ends and passes its check, and that a balanced redraw takes no bits if nobody is in doubt.
-- That `Plan(before, after)` fills the options in order, and that `Plan.nearby` asks for each distance just once.
+- That `Plan(before, after)` fills the options in order, and that a nearby plan asks for each distance just once.
 - That fractions are in lowest terms, and how they print and convert to floats.
 - That batches of `redraw` give the same result as one call, and that a member whose next option is certain uses no bits there.
 - That sorted options don't slow a nearby plan down, that a large plan doesn't slow a small call down, and that a balanced redraw's time grows in step with its routes.
