@@ -38,12 +38,38 @@ pub fn transfers<E>(shares: [Share], distance: fn(Size, Size) -> Int? fails E) -
   }
 
   (shrunk, grown) = sides(shares)
+  costs = Costs.new(shrunk.size, grown.size, (from, to) => distance(shrunk[from], grown[to]))
+  solve(shares, shrunk, grown, costs)
+}
+
+// This is kept apart from the distance, since a program proves `transfers` again for each one.
+fn solve(shares: [Share], shrunk: [Size], grown: [Size], costs: Costs) -> Nearest {
+  require costs.supply_count == shrunk.size, costs.demand_count == grown.size
+  proved require lists_once(shrunk, shares, share => share.after < share.before)
+  proved require lists_once(grown, shares, share => share.after > share.before)
+
+  claim if succeeds {
+    settles(result.transfers, shares) and are_ordered(result.transfers)
+  }
+
+  claim if succeeds {
+    every i, from in shrunk {
+      every j, to in grown { result.is_priced(from, to, costs.between(i, j)) }
+    }
+  }
+
+  claim if fails Trap(trap) {
+    trap.loses(shares) and every i, from in shrunk {
+      every j, to in grown {
+        if trap.has(from) and not trap.has(to) { costs.between(i, j) is none }
+      }
+    }
+  }
 
   // An option's place is its position in whichever of the two lists it's in.
   spec places = range_list(0, shares.size).map(i => shrunk.find(i) else (grown.find(i) else 0))
   supplies = shrunk.map(option => shares[option].surplus())
   demands = grown.map(option => shares[option].shortfall())
-  costs = Costs.new(shrunk.size, grown.size, (from, to) => distance(shrunk[from], grown[to]))
   solution = simplex.cheapest(supplies, demands, costs)
   var found = solution.transfers.map(cell => Transfer {
     from: shrunk[cell.from],
@@ -72,13 +98,9 @@ pub fn transfers<E>(shares: [Share], distance: fn(Size, Size) -> Int? fails E) -
     side.get(places[i]) else 0
   })
 
-  prove every from in 0..shares.size {
-    every to in 0..shares.size {
-      if can_move(shares, from, to) {
-        (distance(from, to) returns length and length == costs.between(places[from], places[to]))
-          and rise(prices, from, to)
-            == solution.demand_prices[places[to]] - solution.supply_prices[places[from]]
-      }
+  prove every i, from in shrunk {
+    every j, to in grown {
+      rise(prices, from, to) == solution.demand_prices[j] - solution.supply_prices[i]
     }
   }
 

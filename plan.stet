@@ -95,21 +95,6 @@ pub fn Plan.nearby_with_bars<Option: Key + Copy + Owned, E>(
     }
   }
 
-  // A refusal is true: the options that it names lose more than they gain, and have no way out.
-  claim if fails NoWayOut(refusal) {
-    refusal.options.all_distinct(option => option)
-      and refusal.options.sum(option => loss(before, after, option)) > 0
-      and every from in refusal.options {
-        every to, _ in after.by_option {
-          if loss(before, after, from) > 0
-              and loss(before, after, to) < 0
-              and not refusal.options.has(to) {
-            distance(from, to) returns length and length is none
-          }
-        }
-      }
-  }
-
   ticket_count: Count = i128(before.total) * after.total
   shares = common_shares(before, after)
   numbered = shares.values()
