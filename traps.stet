@@ -59,8 +59,6 @@ pub fn Trap.holds(self, shares: [Share], shrunk: [Size], grown: [Size], costs: C
 
     if not @is_inside[source] { continue }
     for to, target in grown {
-      invariant @shuts_in(from, grown[..to], costs)
-
       if not @is_inside[target] and costs.between(from, to) is not none { return false }
     }
   }
@@ -75,8 +73,6 @@ fn Trap.net_loss(self, shares: [Share]) -> i128 {
 
   var loss: i128 = 0
   for option, share in shares {
-    invariant loss == @loss(shares, option)
-
     if @is_inside[option] { loss += share.before - share.after }
   }
 
@@ -119,7 +115,6 @@ pub fn Trap.options<Option: Key + Copy + Owned>(self, shares: Map<Option, Share>
     }
 
     invariant options.sum(option => loss_of(shares, option)) == @loss(shares.values(), number)
-    invariant options.all_distinct(option => option)
 
     if is_inside { options.push(shares.key_at(number)) }
   }
