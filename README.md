@@ -148,7 +148,7 @@ The proofs take it that your bits are random and fresh, and they rely on the cla
 
 **Checked on every call,** which panics if the check fails:
 - The solver behind nearby plans isn't proved. One proved check confirms that its answer adds up, so the rules above cover nearby plans too. Another tests the solver's prices against every distance. It's proved that if those pass, no way of dealing out the tickets avoids the bars and moves as few members over a shorter distance. It's also proved that `routes` then lists no barred route, and that neither redraw moves anyone along one, whatever the bits are. Those proofs are for a `distance` that only looks its answers up.
-- The search behind `NoWayOut` isn't proved either. It's proved that if its check passes, the options that it names lose more than they gain, and every route from one of them that shrank to another option that grew is barred.
+- The search behind `NoWayOut` isn't proved either. It's proved that if its check passes, the options that it names lose more than they gain, and every route from one of them that shrank to another option that grew is barred. That proof is for the same kind of `distance`.
 - The random rounding behind `redraw_balanced` isn't proved, so its counts are checked against their bounds. It's proved that the bounds are exact, and that if the check passes, then in the assignments that you get, the members on each route, the members on each option and the moves in all are each their expected value, rounded down or up.
 - The greatest common divisor in `big` isn't proved, so each division by one is checked to leave no remainder. A fraction's value rests on that.
 
