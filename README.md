@@ -77,7 +77,7 @@ fn main() {
 
 A bar is for that direction only, and staying put is never barred. The plan is the nearest of those that use no barred route, so `routes` doesn't list one, and neither redraw takes one. No saving outweighs a bar, and every Int is still a distance. The turnover is the same as without bars, and with nothing barred, the plan is exactly `Plan.nearby`'s.
 
-**The bars may leave no plan.** Members still only go from an option that shrank to one that grew, and nobody extra is moved to get around a bar. If the open routes haven't room for everyone who has to move, the call fails with `NoWayOut`. Its `options` are a group whose combined share falls, though every route from one of them that shrank to another option that grew is barred. Open one of those routes, or give the group more weight.
+**The bars may leave no plan.** Members still only go from an option that shrank to one that grew, and nobody extra is moved to get around a bar. If the open routes haven't room for everyone who has to move, the call fails with `NoWayOut`. Its `options` are a group whose combined share falls, though every way out is barred: each route from an option in the group that shrank to an option outside it that grew. Open one of those routes, or give the group more weight.
 
 ## Balanced head counts
 
@@ -128,7 +128,7 @@ Bars add a bit or two for each pair, and nothing if there are none. Bars that fo
 
 ## What's proved
 
-A plan gives each option a lottery of numbered tickets, and a member goes where their ticket says. These hold for all weights, and proved.stet has the main claims. They're checked with Ints as options.
+A plan gives each option a lottery of numbered tickets, and a member goes where their ticket says. These hold for all weights, and proved.stet has the main claims. They're proved with Ints as options.
 
 - With equally likely tickets, assignments that followed the old weights follow the new ones exactly.
 - In `redraw`, each member whose next option is in doubt draws one ticket, from the whole of their own option's lottery, and goes where it says. The ticket is made from words of `next_bits`, and just as many words lead to each ticket as to any other.
@@ -144,11 +144,14 @@ A plan gives each option a lottery of numbered tickets, and a member goes where 
 - A weight of 0 leaves no trace in a `Weights`.
 - Weights and members are refused only for the reasons above, and the position in a refusal is one that's at fault. `Plan(before, after)` always returns.
 
-The proofs take it that your bits are random and fresh, and they rely on the claims of std and `big`.
+The proofs take it that your bits are random and fresh, and they rely on the claims of std and `big`. The ones below on distances and bars are for a `distance` that looks its answers up in a fixed table. Any other `distance` gets the same checks.
 
 **Checked on every call,** which panics if the check fails:
-- The solver behind nearby plans isn't proved. One proved check confirms that its answer adds up, so the rules above cover nearby plans too. Another tests the solver's prices against every distance. It's proved that if those pass, no way of dealing out the tickets avoids the bars and moves as few members over a shorter distance. It's also proved that `routes` then lists no barred route, and that neither redraw moves anyone along one, whatever the bits are. Those proofs are for a `distance` that only looks its answers up.
-- The search behind `NoWayOut` isn't proved either. It's proved that if its check passes, the options that it names lose more than they gain, and every route from one of them that shrank to another option that grew is barred. That proof is for the same kind of `distance`.
+- The solver behind nearby plans isn't proved, so its answer is checked. It's proved that if the check passes:
+  - The plan keeps all the rules above.
+  - No plan that moves as few members and avoids the bars has a shorter expected distance.
+  - `routes` lists no barred route, and neither redraw moves anyone along one, whatever the bits are.
+- The search behind `NoWayOut` isn't proved, so the group that it names is checked. It's proved that if the check passes, the group's combined share falls, and every route is barred from an option in it that shrank to an option outside it that grew. Routes within the group may be open.
 - The random rounding behind `redraw_balanced` isn't proved, so its counts are checked against their bounds. It's proved that the bounds are exact, and that if the check passes, then in the assignments that you get, the members on each route, the members on each option and the moves in all are each their expected value, rounded down or up.
 - The greatest common divisor in `big` isn't proved, so each division by one is checked to leave no remainder. A fraction's value rests on that.
 
@@ -161,7 +164,8 @@ The proofs take it that your bits are random and fresh, and they rely on the cla
 - That `Plan(before, after)` fills the options in order, and that a nearby plan asks for each distance just once.
 - That fractions are in lowest terms, and how they print and convert to floats.
 - That batches of `redraw` give the same result as one call, and that a member whose next option is certain uses no bits there.
-- That sorted options don't slow a nearby plan down, that a large plan doesn't slow a small call down, and that a balanced redraw's time grows in step with its routes.
+- That the order of the options doesn't slow a nearby plan down, but only between many options on a line and one at each end. With other distances it can: one plan from 3,000 equal options to 3,000 took 92 s sorted, and 0.2 s reversed (see REVIEWS.md).
+- That a large plan doesn't slow a small call down, and that a balanced redraw's time grows in step with its routes.
 - That the calls other than `Plan(before, after)` never panic. Their claims are about the calls that return.
 
 tests/model.tests also compares redraws and their fractions with a plain version, on weights of 1 to 60 bits.
