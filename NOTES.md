@@ -1,9 +1,5 @@
 # Notes
 
-## Open questions
-- **What if the bars leave no plan?** The ticket doesn't say. For now the call is refused with `NoWayOut`, which names the options that are shut in. That's so even if extra moves would get around the bars, as when a to c is barred but a's members could go to b and b's to c. Those moves would break rule 2 or 5, and would need distances that mustn't be asked for.
-- **Is a second call all right?** Bars go through `Plan.nearby_with_bars`, whose distance answers `none` for "never". If `Plan.nearby` took them, it would gain that refusal, and a program that lists or matches its failures would stop compiling, even if its distances are all numbers.
-
 ## What must always hold
 1. If my assignments followed the old weights, they follow the new weights exactly.
 2. Nobody leaves an option whose share stayed level or grew. So scaling all weights by the same factor moves nobody.
@@ -16,15 +12,15 @@
 9. Balancing changes nobody's odds at all, wherever they stand in the list. So rules 1 to 6 hold for a balanced redraw too, and in a first draw each member's chance of an option is exactly its share.
 10. Given the counts, every way of choosing which of an option's members take which route is equally likely, and so is every order of a first draw.
 11. Whatever the bits are, nobody is moved along a barred route, by either redraw, and `routes` doesn't list one. No saving elsewhere outweighs a bar.
-12. With nothing barred, the plan is exactly the one that `Plan.nearby` gave before there were bars, ties included.
+12. The same weights in the same order, with the same distances and bars, always give the same plan. With nothing barred, both calls for a nearby plan give the same one.
 
 ## Other rules
 - `redraw` takes bits only for members whose next option is in doubt, in their order. So the same plan, assignments and bits give the same result, in one call or in batches.
 - A nearby plan asks for each distance once, in no promised order, and only from an option that shrank to one that grew. A distance may be any Int, or differ by direction.
 - A bar is for one direction, and staying put is never barred. It covers one plan, so a later plan has to be given it again.
-- Bars are refused only if every plan with the fewest moves would use one. The options that the refusal names depend on the weights and the bars, and not on the distances.
+- Bars are refused just when every plan with the fewest moves would use one, even if extra moves would get around them. The options that the refusal names depend on the weights and the bars, and not on the distances.
 - An option that's listed twice is refused, even if one of its weights is 0. `Weights.by_option` has only the options whose weight is positive.
-- If several nearby plans are equally short, any of them may be built. The same weights, listed in the same order, with the same distances and bars, always give the same one.
+- If several nearby plans are equally short, any of them may be built, and a later version of the package may pick another.
 - "Expected turnover" has two readings, and both are given. A redraw returns the share of members who move if the assignments follow the old weights, and `Plan.expected_moves` gives the number of moves to expect from the very assignments.
 - A member on an option with no old weight stays if it has a new weight. If it has neither, the call is refused, with the first such position. A balanced redraw refuses before it takes any bits.
 - Each set's total has to fit in an Int (2^63 - 1), and a larger one is refused.

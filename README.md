@@ -77,6 +77,8 @@ fn main() {
 
 A bar is for that direction only, and staying put is never barred. The plan is the nearest of those that use no barred route, so `routes` doesn't list one, and neither redraw takes one. No saving outweighs a bar, and every Int is still a distance. The turnover is the same as without bars, and with nothing barred, the plan is exactly `Plan.nearby`'s.
 
+**A bar covers one move, and not a chain of them.** With a to c barred in two plans in a row, the first can send a member from a to b, and the second from b to c. So to keep data in a region, bar every route out of the region, in every plan.
+
 **The bars may leave no plan.** Members still only go from an option that shrank to one that grew, and nobody extra is moved to get around a bar. If the open routes haven't room for everyone who has to move, the call fails with `NoWayOut`. Its `options` are a group whose combined share falls, though every way out is barred: each route from an option in the group that shrank to an option outside it that grew. Open one of those routes, or give the group more weight.
 
 ## Balanced head counts
@@ -158,7 +160,7 @@ The proofs take it that your bits are random and fresh, and they rely on the cla
 **Only tested:**
 - That the solver ends, and passes its checks. Its answers are also compared with brute force, and with a search for cheaper reroutings.
 - That bars that leave no plan get a `NoWayOut` and not a panic, and that it names the smallest group that accounts for all the members who can't be placed.
-- That with nothing barred, ties are settled just as they were before there were bars.
+- That the same input always gives the same plan, and that with nothing barred, both calls for a nearby plan do.
 - That balancing changes nobody's odds, and that every order is equally likely, in a first draw and a balanced redraw. On small inputs, the rounding and the shuffle are each followed through every way that their choices can fall, and the odds are compared exactly. Whole calls are tested by sampling.
 - That the rounding ends and passes its check, and that a balanced redraw takes no bits if nobody is in doubt.
 - That `Plan(before, after)` fills the options in order, and that a nearby plan asks for each distance just once.
