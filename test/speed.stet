@@ -88,6 +88,56 @@ fn check_listings(edit rng: random.Rng) {
   }
 }
 
+// Equal options all give way to others. Each list has the numbers from 0 in some order, and
+// `distance` takes one from each.
+fn time_replacing(olds: [Int], news: [Int], distance: fn(Int, Int) -> Int?) -> Duration {
+  before = Weights<Int>.new(olds.map(i => (i, 1)))
+  after = Weights<Int>.new(news.map(j => (olds.size + j, 1)))
+  start = Clock.monotonic()
+  plan = Plan.nearby_with_bars(before, after, (from, to) => distance(from, to - olds.size))
+  took = Clock.monotonic() - start
+  if plan.turnover().to_float() != 1.0 { panic("everybody moves") }
+  took
+}
+
+// The same with random distances, which are the ordinary kind that the README gives times for.
+fn time_ordinary(olds: [Int], news: [Int]) -> Duration {
+  var rng = random.new(1)
+  time_replacing(olds, news, (_, _) => rng.below(10_000))
+}
+
+// Rules for which sizes of server may replace which. Each allows a server of the same size, and
+// any other choice pushes a long line of servers out of their places.
+type Fit = at_least | at_most | a_little_larger | same_or_next
+
+fn Fit.allows(self, size: Int, new_size: Int, sizes: Size) -> Bool {
+  match self {
+    :at_least => new_size >= size
+    :at_most => new_size <= size
+    :a_little_larger => size <= new_size <= size + sizes / 10
+    :same_or_next => size <= new_size <= size + 1
+  }
+}
+
+// However the servers are listed, a rule on sizes should take no longer than ordinary distances.
+fn check_fits(edit rng: random.Rng) {
+  count = 1000
+  for fit in Fit.all {
+    for listing in Listing.all {
+      olds = listing.points(count, edit rng)
+      news = Listing.all[rng.below(Listing.all.size)].points(count, edit rng)
+      penalty = if rng.below(2) == 0 { some(1000) } else { none }
+      expect_as_quick(
+        "{fit} with {listing} servers",
+        () => time_replacing(olds, news, (i, j) => {
+          if fit.allows(i, j, count) { 1 } else { penalty }
+        }),
+        () => time_ordinary(olds, news),
+      )
+    }
+  }
+}
+
 // Returns two plans. Given one, the compiler could do its work just once for a whole loop of calls,
 // which it can't for a server that's handling requests.
 fn two_plans(options: Size, edit rng: random.Rng) -> List<Plan<Int>> {
@@ -190,4 +240,5 @@ fn main() {
   check_sorted_options(edit rng)
   check_small_calls(edit rng)
   check_many_routes(edit rng)
+  check_fits(edit rng)
 }
