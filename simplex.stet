@@ -6,6 +6,8 @@
 // as long as one of them lowers the total cost. A barred route has no arc, so it's never swapped
 // in.
 
+part search
+
 import ./costs { Costs, Table }
 import ./tickets { Count }
 import ./transport { Transfer }
@@ -23,9 +25,6 @@ type Node { parent: Size, cost: i128, flow: Count }
 // Prices and depths are stored only for the sources and the root, and a sink's follow from its
 // parent's. So a pivot takes time in proportion to the sources, however many sinks there are.
 type Tree { root: Size, nodes: List<Node>, prices: List<i128>, depths: List<Size> }
-
-// An arc outside the tree, and how much the total cost falls for each unit that's sent along it.
-type Shortcut { source: Size, sink: Size, cost: Int, saving: i128 }
 
 // The prices show that the transfers are the cheapest. From a supply to a demand, the price never
 // rises by more than the cost, and along a transfer it rises by exactly that.
@@ -50,18 +49,19 @@ pub fn cheapest(supplies: [Count], demands: [Count], costs: Costs) -> Solution {
 
 fn solve(supplies: [Count], demands: [Count], costs: Table) -> Solution {
   var tree = Tree.new(supplies, demands, costs)
+  search = Search.new(supplies.size, demands.size, costs.cells)
 
   // Nearly all the time is spent here, so a problem with no bars gets a loop that looks for none.
   if costs.bars.is_empty() {
-    tree.improve(costs.cells, _ => false)
+    tree.improve(search, costs.cells, _ => false)
   } else {
-    tree.improve(costs.cells, cell => costs.bars.has(cell))
+    tree.improve(search, costs.cells, cell => costs.bars.has(cell))
   }
 
   Solution {
     transfers: tree.transfers(),
     supply_prices: List.filled_by(supplies.size, source => tree.price(source)),
-    demand_prices: List.filled_by(demands.size, sink => tree.price(tree.root + 1 + sink)),
+    demand_prices: List.filled_by(demands.size, sink => tree.price(tree.sink(sink))),
   }
 }
 
@@ -102,6 +102,7 @@ fn Tree.new(supplies: [Count], demands: [Count], costs: Table) -> Tree {
   tree
 }
 
+fn Tree.sink(self, position: Size) -> Size { @root + 1 + position }
 fn Tree.is_sink(self, node: Size) -> Bool { node > @root }
 
 fn Tree.price(self, node: Size) -> i128 {
@@ -112,38 +113,8 @@ fn Tree.depth(self, node: Size) -> Size {
   if @is_sink(node) { @depths[@nodes[node].parent] + 1 } else { @depths[node] }
 }
 
-fn Tree.improve(edit self, costs: [Int], is_barred: fn(Int) -> Bool) {
-  var cursor: Size = 0
-  while @find_shortcut(costs, is_barred, edit cursor) is some(shortcut) { @pivot(shortcut) }
-}
-
-// Searches a block of sinks at a time, going on from the cursor, and returns the best shortcut in
-// the first block that has any. If there's none at all, the prices show that the tree is optimal.
-// `costs` has a row for each sink, and the cursor is the number of a row.
-fn Tree.find_shortcut(
-  self,
-  costs: [Int],
-  is_barred: fn(Int) -> Bool,
-  edit cursor: Size,
-) -> Shortcut? {
-  sink_count = @nodes.size - @root - 1
-  block_size = costs.size.isqrt()
-  var best = Shortcut { source: 0, sink: 0, cost: 0, saving: 0 }
-  for searched in 0..sink_count {
-    if best.saving > 0 and searched * @root >= block_size { break }
-    sink = @root + 1 + cursor
-    sink_price = @price(sink)
-    for source, cost in costs[cursor * @root..(cursor + 1) * @root] {
-      saving = sink_price - @prices[source] - cost
-      if saving > best.saving and not is_barred(cursor * @root + source) {
-        best = Shortcut { source, sink, cost, saving }
-      }
-    }
-
-    cursor = if cursor + 1 < sink_count { cursor + 1 } else { 0 }
-  }
-
-  if best.saving > 0 { best } else { none }
+fn Tree.improve(edit self, take search: Search, costs: [Int], is_barred: fn(Int) -> Bool) {
+  while search.next(self, costs, is_barred) is some(shortcut) { @pivot(shortcut) }
 }
 
 // The shortcut closes a cycle with the tree. This sends all that it can around the cycle, and puts

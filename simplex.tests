@@ -92,9 +92,9 @@ test "no empty arc ever points down, so the solver can't cycle" (seed: Int) {
   barred_in_four = each(0, 1, 3)
   costs =
     Costs.new(6, 6, (_, _) => if rng.below(4) < barred_in_four { none } else { rng.below(4) }).table
-  var tree = Tree.new(parts(8, 6, edit rng), parts(8, 6, edit rng), costs), cursor: Size = 0
-  while tree.find_shortcut(costs.cells, cell => costs.bars.has(cell), edit cursor)
-      is some(shortcut) {
+  var tree = Tree.new(parts(8, 6, edit rng), parts(8, 6, edit rng), costs)
+  var search = Search.new(6, 6, costs.cells)
+  while search.next(tree, costs.cells, cell => costs.bars.has(cell)) is some(shortcut) {
     tree.pivot(shortcut)
     expect tree.nodes[tree.root + 1..].all(sink => sink.flow > 0)
   }
