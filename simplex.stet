@@ -24,7 +24,14 @@ type Node { parent: Size, cost: i128, flow: Count }
 //
 // Prices and depths are stored only for the sources and the root, and a sink's follow from its
 // parent's. So a pivot takes time in proportion to the sources, however many sinks there are.
-type Tree { root: Size, nodes: List<Node>, prices: List<i128>, depths: List<Size> }
+// `top_down` lists each source after those above it.
+type Tree {
+  root: Size,
+  nodes: List<Node>,
+  prices: List<i128>,
+  depths: List<Size>,
+  top_down: List<Size>,
+}
 
 // The prices show that the transfers are the cheapest. From a supply to a demand, the price never
 // rises by more than the cost, and along a transfer it rises by exactly that.
@@ -91,15 +98,13 @@ fn Tree.new(supplies: [Count], demands: [Count], costs: Table) -> Tree {
   nodes.push(Node { parent: root, cost: 0, flow: 0 })
   for flow in demands { nodes.push(Node { parent: root, cost: root_cost, flow }) }
 
-  var tree = Tree {
+  Tree {
     root,
     nodes,
     prices: List.filled(root + 1, i128(0)),
-    depths: List.filled(root + 1, Size(0)),
+    depths: List.filled(root, Size(1)) + [0],
+    top_down: List.filled_by(root, source => source),
   }
-
-  tree.update_sources()
-  tree
 }
 
 fn Tree.sink(self, position: Size) -> Size { @root + 1 + position }
@@ -133,7 +138,10 @@ fn Tree.pivot(edit self, shortcut: Shortcut) {
   }
 
   @rehang(top, Node { parent: anchor, cost: shortcut.cost, flow: amount }, dry)
-  @update_sources()
+  for source in @reorder(top, dry) {
+    @prices[source] = @price(@nodes[source].parent) - @nodes[source].cost
+    @depths[source] = @depth(@nodes[source].parent) + 1
+  }
 }
 
 fn Tree.common_ancestor(self, first: Size, second: Size) -> Size {
@@ -195,23 +203,33 @@ fn Tree.rehang(edit self, top: Size, new_arc: Node, cut: Size) {
   }
 }
 
-// Works out each source's price and depth, after those of the sources above it.
-fn Tree.update_sources(edit self) {
-  var is_seen = List.filled(@root, false), path = List<Size>()
-  for start in 0..@root {
-    var source = start
-    while source != @root and not is_seen[source] {
-      is_seen[source] = true
-      path.push(source)
-      source = @nodes[source].parent
-      if @is_sink(source) { source = @nodes[source].parent }
+// Lists the sources in the piece that was just rehung, each after those above it, and puts them
+// last in `top_down`. Only the path from `top` to `cut` has new parents, so the rest keep their
+// order.
+fn Tree.reorder(edit self, top: Size, cut: Size) -> List<Size> {
+  var moved = List<Size>(), is_moved = List.filled(@root + 1, false), node = cut
+  while node != @nodes[top].parent {
+    if not @is_sink(node) {
+      moved.push(node)
+      is_moved[node] = true
     }
 
-    while path.pop() is some(node) {
-      @prices[node] = @price(@nodes[node].parent) - @nodes[node].cost
-      @depths[node] = @depth(@nodes[node].parent) + 1
-    }
+    node = @nodes[node].parent
   }
+
+  moved.reverse()
+  @top_down.retain(source => {
+    parent = @nodes[source].parent
+    if not is_moved[source] and (parent == top or is_moved[@nodes[parent].parent]) {
+      moved.push(source)
+      is_moved[source] = true
+    }
+
+    not is_moved[source]
+  })
+
+  @top_down.extend(moved)
+  moved
 }
 
 fn Tree.transfers(self) -> List<Transfer> {

@@ -87,17 +87,37 @@ test "the largest amounts and costs don't overflow" (seed: Int) {
   expect_cheapest(supplies, demands, costs)
 }
 
-test "no empty arc ever points down, so the solver can't cycle" (seed: Int) {
+// Solves a random problem that has many ties and maybe bars, and checks the tree after each pivot.
+fn after_each_pivot(seed: Int, size: Size, check: fn(Tree)) {
   var rng = random.new(seed)
   barred_in_four = each(0, 1, 3)
-  costs =
-    Costs.new(6, 6, (_, _) => if rng.below(4) < barred_in_four { none } else { rng.below(4) }).table
-  var tree = Tree.new(parts(8, 6, edit rng), parts(8, 6, edit rng), costs)
-  var search = Search.new(6, 6, costs.cells)
+  costs = Costs.new(size, size, (_, _) => if rng.below(4) < barred_in_four {
+    none
+  } else {
+    rng.below(4)
+  }).table
+
+  var tree = Tree.new(parts(size + 2, size, edit rng), parts(size + 2, size, edit rng), costs)
+  var search = Search.new(size, size, costs.cells)
   while search.next(tree, costs.cells, cell => costs.bars.has(cell)) is some(shortcut) {
     tree.pivot(shortcut)
-    expect tree.nodes[tree.root + 1..].all(sink => sink.flow > 0)
+    check(tree)
   }
+}
+
+test "no empty arc ever points down, so the solver can't cycle" (seed: Int) {
+  after_each_pivot(seed, 6, tree => {
+    expect tree.nodes[tree.root + 1..].all(sink => sink.flow > 0)
+  })
+}
+
+test "every source's price and depth follow from its parent's, though few are updated" (seed: Int) {
+  after_each_pivot(seed, 12, tree => {
+    for source, node in tree.nodes[..tree.root] {
+      expect tree.price(source) + node.cost == tree.price(node.parent)
+      expect tree.depth(source) == tree.depth(node.parent) + 1
+    }
+  })
 }
 
 // The routes of one random pairing are left open, so there's always a way.
