@@ -7,9 +7,22 @@ part of simplex
 
 type Shortcut { source: Size, sink: Size, cost: Int }
 
-// The table of costs has a row for each sink. The search reads the rows round and round, and
-// `cursor` is the next one. `totals` has the sum of each source's costs.
-type Search { sink_count: Size, block_size: Size, totals: List<i128>, cursor: Size = 0 }
+// The table of costs has a row for each sink, and the search reads the rows round and round.
+//
+// Where each shortcut only opens up the next, it goes all the way round to find every one. So it
+// remembers enough to skip most of each row: no offer can be below the row's floor unless that
+// source's price has fallen since the row was last read.
+type Search {
+  block_size: Size,
+  totals: List<i128>,  // The sum of each source's costs.
+  floors: List<i128>,  // When each row was last read, no open offer was lower than this.
+  fell_at: List<Int>,  // What `rows_read` was when each source's price last fell.
+  rows_read: Int = 0,
+  cursor: Size = 0,  // The row to read next.
+}
+
+// Listing the sources that fell takes about as long as reading a row, so a short search doesn't.
+const short_search_rows = 8
 
 fn Search.new(source_count: Size, sink_count: Size, costs: [Int]) -> Search {
   var totals = List.filled(source_count, i128(0))
@@ -19,32 +32,64 @@ fn Search.new(source_count: Size, sink_count: Size, costs: [Int]) -> Search {
     }
   }
 
-  Search { sink_count, block_size: costs.size.isqrt(), totals }
+  Search {
+    block_size: costs.size.isqrt().ceil_div(max(source_count, 1)),
+    totals,
+    floors: List.filled(sink_count, i128.min_value()),
+    fell_at: List.filled(source_count, 0),
+  }
 }
 
-// Reads a block of costs, and returns the best shortcut in it, or else the first one after it. If
+// Reads a block of rows, and returns the best shortcut in it, or else the first one after it. If
 // there's none at all, the prices show that the tree is optimal.
 fn Search.next(edit self, tree: Tree, costs: [Int], is_barred: fn(Int) -> Bool) -> Shortcut? {
   prices = tree.prices[..tree.root]
-  var best_row: Size = 0, best_saving: i128 = 0
-  for searched in 0..@sink_count {
-    if best_saving > 0 and searched * prices.size >= @block_size { break }
+  var best_row: Size = 0, best_saving: i128 = 0, fallen: List<Size>? = none
+  for searched in 0..@floors.size {
+    if best_saving > 0 and searched >= @block_size { break }
+    if searched == @block_size + short_search_rows { fallen = @few_fallen() }
+
     start = @cursor * prices.size
+    row = costs[start..start + prices.size]
     sink_price = tree.price(tree.sink(@cursor))
     var to_beat = sink_price - best_saving
-    for source, cost in costs[start..start + prices.size] {
-      offer = prices[source] + cost
-      if offer < to_beat and not is_barred(start + source) { to_beat = offer }
+    if fallen is some(sources) and to_beat <= @floors[@cursor] {
+      for source in sources {
+        offer = prices[source] + row[source]
+        if offer < to_beat and not is_barred(start + source) { to_beat = offer }
+      }
+    } else {
+      for source, cost in row {
+        offer = prices[source] + cost
+        if offer < to_beat and not is_barred(start + source) { to_beat = offer }
+      }
     }
 
     if sink_price - to_beat > best_saving {
       (best_row, best_saving) = (@cursor, sink_price - to_beat)
     }
 
-    @cursor = if @cursor + 1 < @sink_count { @cursor + 1 } else { 0 }
+    @floors[@cursor] = to_beat
+    @rows_read += 1
+    @cursor = if @cursor + 1 < @floors.size { @cursor + 1 } else { 0 }
   }
 
   if best_saving > 0 { @choose(tree, best_row, best_saving, costs, is_barred) } else { none }
+}
+
+fn Search.note_falls(edit self, sources: [Size]) {
+  for source in sources { @fell_at[source] = @rows_read }
+}
+
+// Returns the sources whose prices have fallen in the last round, or none if there are so many that
+// it's quicker to read whole rows.
+fn Search.few_fallen(self) -> List<Size>? {
+  var fallen = List<Size>()
+  for source, time in @fell_at {
+    if time > @rows_read - @floors.size { fallen.push(source) }
+  }
+
+  if fallen.size < @fell_at.size / 2 { fallen } else { none }
 }
 
 // Chooses among the sources that save a sink this much. Going by how they're listed could use up

@@ -119,12 +119,14 @@ fn Tree.depth(self, node: Size) -> Size {
 }
 
 fn Tree.improve(edit self, take search: Search, costs: [Int], is_barred: fn(Int) -> Bool) {
-  while search.next(self, costs, is_barred) is some(shortcut) { @pivot(shortcut) }
+  while search.next(self, costs, is_barred) is some(shortcut) {
+    search.note_falls(@pivot(shortcut))
+  }
 }
 
 // The shortcut closes a cycle with the tree. This sends all that it can around the cycle, and puts
-// the shortcut in place of an arc that has run dry.
-fn Tree.pivot(edit self, shortcut: Shortcut) {
+// the shortcut in place of an arc that has run dry. Returns the sources whose prices fell.
+fn Tree.pivot(edit self, shortcut: Shortcut) -> List<Size> {
   apex = @common_ancestor(shortcut.source, shortcut.sink)
   (dry, is_on_source_side) = @bottleneck(shortcut, apex)
   amount = @nodes[dry].flow
@@ -138,10 +140,15 @@ fn Tree.pivot(edit self, shortcut: Shortcut) {
   }
 
   @rehang(top, Node { parent: anchor, cost: shortcut.cost, flow: amount }, dry)
-  for source in @reorder(top, dry) {
+  moved = @reorder(top, dry)
+  for source in moved {
     @prices[source] = @price(@nodes[source].parent) - @nodes[source].cost
     @depths[source] = @depth(@nodes[source].parent) + 1
   }
+
+  // The prices in the piece that moved all change by the saving: up on the source's side, and down
+  // on the sink's.
+  if is_on_source_side { [] } else { moved }
 }
 
 fn Tree.common_ancestor(self, first: Size, second: Size) -> Size {

@@ -100,7 +100,7 @@ fn after_each_pivot(seed: Int, size: Size, check: fn(Tree)) {
   var tree = Tree.new(parts(size + 2, size, edit rng), parts(size + 2, size, edit rng), costs)
   var search = Search.new(size, size, costs.cells)
   while search.next(tree, costs.cells, cell => costs.bars.has(cell)) is some(shortcut) {
-    tree.pivot(shortcut)
+    search.note_falls(tree.pivot(shortcut))
     check(tree)
   }
 }
@@ -118,6 +118,28 @@ test "every source's price and depth follow from its parent's, though few are up
       expect tree.depth(source) == tree.depth(node.parent) + 1
     }
   })
+}
+
+// Each supply can only go to the next few demands, so searches are long and few prices fall.
+test "a search finds the same shortcut as one that skips nothing" {
+  var rng = random.new(each(0..20))
+  (size, reach, penalty) = (rng.between(20, 60), rng.between(1, 9), each(some(1000), none))
+  var places = List.filled_by(size, i => i)
+  rng.shuffle(edit places)
+  costs = Costs.new(size, size, (from, to) => {
+    if from <= places[to] <= from + reach { rng.below(3) } else { penalty }
+  }).table
+
+  total = size + each(0, 5)
+  var tree = Tree.new(parts(total, size, edit rng), parts(total, size, edit rng), costs)
+  var search = Search.new(size, size, costs.cells)
+  loop {
+    var forgetful = Search { ..search, floors: List.filled(size, i128.min_value()) }
+    found = search.next(tree, costs.cells, cell => costs.bars.has(cell))
+    expect found == forgetful.next(tree, costs.cells, cell => costs.bars.has(cell))
+    shortcut = found else break
+    search.note_falls(tree.pivot(shortcut))
+  }
 }
 
 // The routes of one random pairing are left open, so there's always a way.

@@ -120,15 +120,14 @@ fn Fit.allows(self, size: Int, new_size: Int, sizes: Size) -> Bool {
 }
 
 // However the servers are listed, a rule on sizes should take no longer than ordinary distances.
-fn check_fits(edit rng: random.Rng) {
-  count = 1000
+fn check_fits(count: Size, listings: [Listing], edit rng: random.Rng) {
   for fit in Fit.all {
-    for listing in Listing.all {
+    for listing in listings {
       olds = listing.points(count, edit rng)
       news = Listing.all[rng.below(Listing.all.size)].points(count, edit rng)
       penalty = if rng.below(2) == 0 { some(1000) } else { none }
       expect_as_quick(
-        "{fit} with {listing} servers",
+        "{fit} with {count} {listing} servers",
         () => time_replacing(olds, news, (i, j) => {
           if fit.allows(i, j, count) { 1 } else { penalty }
         }),
@@ -240,5 +239,6 @@ fn main() {
   check_sorted_options(edit rng)
   check_small_calls(edit rng)
   check_many_routes(edit rng)
-  check_fits(edit rng)
+  check_fits(1000, Listing.all, edit rng)
+  check_fits(3000, [:ascending], edit rng)
 }
