@@ -50,9 +50,30 @@ fn check_sizes(old_count: Size, new_count: Size, penalty: Int?, edit rng: random
   }
 }
 
+// The last 100 of many equal options are removed, or added. A move costs 1, or 0 within a zone.
+fn check_zones(count: Size, limit: Duration, edit rng: random.Rng) {
+  few = Listing.ascending.weights(0, count, edit rng)
+  many = Listing.ascending.weights(0, count + 100, edit rng)
+  for is_removal in [true, false] {
+    for has_zones in [true, false] {
+      what = "{count} options, removal {is_removal}, zones {has_zones}"
+      distance_within = if has_zones { 0 } else { 1 }
+      (before, after) = if is_removal { (many, few) } else { (few, many) }
+      plan = within_limit(what, limit, () => Plan.nearby(before, after, (from, to) => {
+        if from % 2 == to % 2 { distance_within } else { 1 }
+      }))
+
+      crosses = has_zones and plan.routes().any(route => route.from % 2 != route.to % 2)
+      if crosses or plan.turnover() != Fraction(100, count + 100) { fail Mismatch { what } }
+    }
+  }
+}
+
 fn main() {
   var rng = random.new(1)
   check_sizes(3000, 3000, 1000, edit rng)
   check_sizes(3000, 3000, none, edit rng)
   check_sizes(100, 100_000, none, edit rng)
+  check_zones(100_000, 10s, edit rng)
+  check_zones(1_000_000, 1m, edit rng)
 }
