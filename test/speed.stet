@@ -137,6 +137,49 @@ fn check_fits(count: Size, listings: [Listing], edit rng: random.Rng) {
   }
 }
 
+// Distances with few values, between one of a few hubs and one of many options.
+type Ties =
+  | constant
+  | zones          // The hubs have more of their weight in one zone than the options do.
+  | tiers          // A move is within a rack, a zone or a region, or else across.
+  | ring_of_zones  // A hub reaches its own zone and the next, and is barred from the rest.
+  | window         // A hub suits the options of its own size, and of a few sizes up.
+  | scattered      // No two options are alike.
+
+fn Ties.distance(self, hub: Int, option: Int, hubs: Size, edit rng: random.Rng) -> Int? {
+  match self {
+    :constant => 1
+    :zones => Int((hub % 5 < 3) != (option % 2 == 0))
+    :tiers => [64, 16, 4].count(size => hub % size != option % size)
+    :ring_of_zones => if (option - hub).floor_mod(hubs) <= 1 { 1 } else { none }
+    :window => if Fit.a_little_larger.allows(hub, option % hubs, hubs) { 1 } else { 1000 }
+    :scattered => rng.below(2)
+  }
+}
+
+// Tied distances should take no longer than ordinary ones, whichever side has more options.
+fn check_ties(edit rng: random.Rng) {
+  few = Listing.ascending.points(100, edit rng)
+  many = Listing.ascending.points(30_000, edit rng)
+  for ties in Ties.all {
+    expect_as_quick(
+      "{ties} from few options",
+      () => time_replacing(few, many, (hub, option) => {
+        ties.distance(hub, option, few.size, edit rng)
+      }),
+      () => time_ordinary(few, many),
+    )
+
+    expect_as_quick(
+      "{ties} to few options",
+      () => time_replacing(many, few, (option, hub) => {
+        ties.distance(hub, option, few.size, edit rng)
+      }),
+      () => time_ordinary(many, few),
+    )
+  }
+}
+
 // Returns two plans. Given one, the compiler could do its work just once for a whole loop of calls,
 // which it can't for a server that's handling requests.
 fn two_plans(options: Size, edit rng: random.Rng) -> List<Plan<Int>> {
@@ -241,4 +284,5 @@ fn main() {
   check_many_routes(edit rng)
   check_fits(1000, Listing.all, edit rng)
   check_fits(3000, [:ascending], edit rng)
+  check_ties(edit rng)
 }
