@@ -58,6 +58,15 @@ fn Table.at(self, index: Size) -> Int? {
   if @bars.has(index) { none } else { @cells[index] }
 }
 
+// Compares two runs of cells, which start at `first` and at `second`.
+pub fn Table.has_same_bars(self, first: Size, second: Size, count: Size) -> Bool {
+  for i in 0..count {
+    if @bars.has(first + i) != @bars.has(second + i) { return false }
+  }
+
+  true
+}
+
 fn Table.push(edit self, cost: Int?) {
   claim @cells.size == old @cells.size + 1 and @at(old @cells.size) == cost
   claim every index in 0..old @cells.size { @at(index) == (old self).at(index) }

@@ -13,7 +13,8 @@ type Shortcut { source: Size, sink: Size, cost: Int }
 // remembers enough to skip most of each row: no offer can be below the row's floor unless that
 // source's price has fallen since the row was last read.
 type Search {
-  block_size: Size,
+  starts: List<Size>,  // Where each row starts in the table.
+  block_size: Size,    // In rows.
   totals: List<i128>,  // The sum of each source's costs.
   floors: List<i128>,  // When each row was last read, no open offer was lower than this.
   fell_at: List<Int>,  // What `rows_read` was when each source's price last fell.
@@ -24,18 +25,18 @@ type Search {
 // Listing the sources that fell takes about as long as reading a row, so a short search doesn't.
 const short_search_rows = 8
 
-fn Search.new(source_count: Size, sink_count: Size, costs: [Int]) -> Search {
+fn Search.new(source_count: Size, rows: [Size], costs: [Int]) -> Search {
+  starts = rows.map(row => Size(row * source_count))
   var totals = List.filled(source_count, i128(0))
-  for row in 0..sink_count {
-    for source, cost in costs[row * source_count..(row + 1) * source_count] {
-      totals[source] += cost
-    }
+  for start in starts {
+    for source, cost in costs[start..start + source_count] { totals[source] += cost }
   }
 
   Search {
-    block_size: costs.size.isqrt().ceil_div(max(source_count, 1)),
+    starts,
+    block_size: (rows.size * source_count).isqrt().ceil_div(max(source_count, 1)),
     totals,
-    floors: List.filled(sink_count, i128.min_value()),
+    floors: List.filled(rows.size, i128.min_value()),
     fell_at: List.filled(source_count, 0),
   }
 }
@@ -45,11 +46,11 @@ fn Search.new(source_count: Size, sink_count: Size, costs: [Int]) -> Search {
 fn Search.next(edit self, tree: Tree, costs: [Int], is_barred: fn(Int) -> Bool) -> Shortcut? {
   prices = tree.prices[..tree.root]
   var best_row: Size = 0, best_saving: i128 = 0, fallen: List<Size>? = none
-  for searched in 0..@floors.size {
+  for searched in 0..@starts.size {
     if best_saving > 0 and searched >= @block_size { break }
     if searched == @block_size + short_search_rows { fallen = @few_fallen() }
 
-    start = @cursor * prices.size
+    start = @starts[@cursor]
     row = costs[start..start + prices.size]
     sink_price = tree.price(tree.sink(@cursor))
     var to_beat = sink_price - best_saving
@@ -71,7 +72,7 @@ fn Search.next(edit self, tree: Tree, costs: [Int], is_barred: fn(Int) -> Bool) 
 
     @floors[@cursor] = to_beat
     @rows_read += 1
-    @cursor = if @cursor + 1 < @floors.size { @cursor + 1 } else { 0 }
+    @cursor = if @cursor + 1 < @starts.size { @cursor + 1 } else { 0 }
   }
 
   if best_saving > 0 { @choose(tree, best_row, best_saving, costs, is_barred) } else { none }
@@ -86,7 +87,7 @@ fn Search.note_falls(edit self, sources: [Size]) {
 fn Search.few_fallen(self) -> List<Size>? {
   var fallen = List<Size>()
   for source, time in @fell_at {
-    if time > @rows_read - @floors.size { fallen.push(source) }
+    if time > @rows_read - @starts.size { fallen.push(source) }
   }
 
   if fallen.size < @fell_at.size / 2 { fallen } else { none }
@@ -105,7 +106,7 @@ fn Search.choose(
   costs: [Int],
   is_barred: fn(Int) -> Bool,
 ) -> Shortcut {
-  (sink, start) = (tree.sink(row), row * tree.root)
+  (sink, start) = (tree.sink(row), @starts[row])
   offer = tree.price(sink) - saving
   var tied = List<Size>()
   for source, cost in costs[start..start + tree.root] {

@@ -11,6 +11,7 @@ part search
 import ./costs { Costs, Table }
 import ./tickets { Count }
 import ./transport { Transfer }
+import ./twins
 
 // No real cost is larger than this, or smaller than its negative.
 const cost_limit: i128 = 0x8000_0000_0000_0000
@@ -54,9 +55,11 @@ pub fn cheapest(supplies: [Count], demands: [Count], costs: Costs) -> Solution {
   }
 }
 
+// Each sink of the tree stands for a group of demands that are interchangeable.
 fn solve(supplies: [Count], demands: [Count], costs: Table) -> Solution {
-  var tree = Tree.new(supplies, demands, costs)
-  search = Search.new(supplies.size, demands.size, costs.cells)
+  groups = twins.group(supplies.size, demands.size, costs)
+  var tree = Tree.new(supplies, groups.map(group => group.sinks.sum(at => demands[at])), costs)
+  search = Search.new(supplies.size, groups.map(group => group.row), costs.cells)
 
   // Nearly all the time is spent here, so a problem with no bars gets a loop that looks for none.
   if costs.bars.is_empty() {
@@ -65,10 +68,15 @@ fn solve(supplies: [Count], demands: [Count], costs: Table) -> Solution {
     tree.improve(search, costs.cells, cell => costs.bars.has(cell))
   }
 
+  var demand_prices = List.filled(demands.size, i128(0))
+  for position, group in groups {
+    for at in group.sinks { demand_prices[at] = tree.price(tree.sink(position)) }
+  }
+
   Solution {
-    transfers: tree.transfers(),
+    transfers: twins.share_out(tree.transfers(), groups, demands),
     supply_prices: List.filled_by(supplies.size, source => tree.price(source)),
-    demand_prices: List.filled_by(demands.size, sink => tree.price(tree.sink(sink))),
+    demand_prices,
   }
 }
 

@@ -68,6 +68,20 @@ test "no rerouting is cheaper" {
   expect_cheapest(parts(total, rows, edit rng), parts(total, columns, edit rng), costs)
 }
 
+// The supplies and the demands are each of three kinds, and only the kinds decide the cost.
+test "no rerouting is cheaper among twins" {
+  var rng = random.new(each(0..20))
+  (rows, columns) = (rng.between(1, 20), rng.between(1, 20))
+  kinds = List.filled_by(rows + columns, _ => rng.below(3))
+  by_kind = List.filled_by(9, _ => some(rng.below(4)))
+  costs = List.filled_by(
+    rows * columns,
+    at => by_kind[3 * kinds[at / columns] + kinds[rows + at % columns]],
+  )
+  total = max(rows, columns) + each(0, 100)
+  expect_cheapest(parts(total, rows, edit rng), parts(total, columns, edit rng), costs)
+}
+
 // Close costs leave the last savings as small as they can be.
 test "no rerouting is cheaper among many options" {
   var rng = random.new(each(0..6))
@@ -98,7 +112,7 @@ fn after_each_pivot(seed: Int, size: Size, check: fn(Tree)) {
   }).table
 
   var tree = Tree.new(parts(size + 2, size, edit rng), parts(size + 2, size, edit rng), costs)
-  var search = Search.new(size, size, costs.cells)
+  var search = Search.new(size, List.filled_by(size, row => row), costs.cells)
   while search.next(tree, costs.cells, cell => costs.bars.has(cell)) is some(shortcut) {
     search.note_falls(tree.pivot(shortcut))
     check(tree)
@@ -132,7 +146,7 @@ test "a search finds the same shortcut as one that skips nothing" {
 
   total = size + each(0, 5)
   var tree = Tree.new(parts(total, size, edit rng), parts(total, size, edit rng), costs)
-  var search = Search.new(size, size, costs.cells)
+  var search = Search.new(size, List.filled_by(size, row => row), costs.cells)
   loop {
     var forgetful = Search { ..search, floors: List.filled(size, i128.min_value()) }
     found = search.next(tree, costs.cells, cell => costs.bars.has(cell))
