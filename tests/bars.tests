@@ -64,9 +64,16 @@ test "a refusal names the options that are shut in, and no others" {
   expect plan_for("ab", "xy", [[1, none], [1, none]]) fails NoWayOut { options: ["a", "b", "x"] }
 }
 
-test "a refusal says what's wrong" {
-  expect "{NoWayOut<Int> { options: [1, 2] }}"
-    == "members have to leave a group of 2 options, but every route out is barred"
+// A ninth server joins eight, and every route into it is barred.
+fn add_a_closed_server() -> Plan<Int> {
+  Plan.nearby_with_bars(numbered(List.filled(8, 1)), numbered(List.filled(9, 1)), (_, _) => none)
+}
+
+test "a refusal says what's wrong, with the size of both groups" {
+  expect add_a_closed_server() fails NoWayOut(refusal)
+    and "{refusal}"
+      == "members have to leave a group of 8 options, but every route out is barred, "
+        + "and have to enter a group of 1 option, but every route in is barred"
 }
 
 // Option 1 stays level, grows or shrinks, and each time could pass on the members that it's sent.
