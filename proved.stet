@@ -202,6 +202,19 @@ pub fn plan_with_bars(
       }
   }
 
+  // A refusal also names a group that some members have to enter, though every way in is barred.
+  claim if fails NoWayOut(refusal) {
+    refusal.shut_out.all_distinct(option => option)
+      and refusal.shut_out.sum(option => loss(before, after, option)) < 0
+      and every to in refusal.shut_out {
+        every from: Int {
+          if loss(before, after, from) > 0 and loss(before, after, to) < 0 {
+            refusal.shut_out.has(from) or bars.has((from, to))
+          }
+        }
+      }
+  }
+
   chosen = Plan.nearby_with_bars(before, after, (from, to) => {
     if bars.has((from, to)) { none } else { some(distances.get((from, to)) else 0) }
   })

@@ -22,11 +22,16 @@ pub type Move<Option: Key + Copy + Owned> = plan.Move<Option>
 pub type UnknownOption = plan.UnknownOption
 pub type StuckBits = tickets.StuckBits
 
-// The bars leave no plan. These options' combined share falls, so some members have to leave them,
-// but every route from one of them that shrank to another option that grew is barred.
+// The bars leave no plan, for a reason that shows from two sides.
+//
+// `options` are shut in. Their combined share falls, so some members have to leave them, but every
+// route from one of them that shrank to another option that grew is barred.
+//
+// `shut_out` are the opposite. Their combined share grows, but every route to one of them that grew
+// from another option that shrank is barred. The default is for callers who build a refusal.
 //
 // It's declared here because a `catch` can't name a generic type by an alias.
-pub data NoWayOut<Option: Key + Copy + Owned> { options: List<Option> }
+pub data NoWayOut<Option: Key + Copy + Owned> { options: List<Option>, shut_out: List<Option> = [] }
 
 pub NoWayOut<Option: Key + Copy + Owned> is Shown {
   fn text(self) -> Text {

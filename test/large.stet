@@ -85,6 +85,7 @@ fn check_refusal() {
   }) catch NoWayOut(e) {
     wanted = List.filled_by(100, i => 10 * i + 9) + List.filled_by(99, j => 1010 + 10 * j)
     if e.options != wanted { fail Mismatch { what: "options that are shut in" } }
+    if e.shut_out != [1000] { fail Mismatch { what: "options that are shut out" } }
     return
   }
 

@@ -54,19 +54,47 @@ test "staying put and the way back are never asked about, so they bar nothing" {
   expect plan.expected_moves(["a", "a", "b", "c"]) == Fraction(1, 1)
 }
 
-test "a refusal names the options that are shut in, and no others" {
-  expect plan_for("a", "x", [[none]]) fails NoWayOut { options: ["a"] }
+test "a refusal names the options that are shut in and shut out, and no others" {
+  expect plan_for("a", "x", [[none]]) fails NoWayOut { options: ["a"], shut_out: ["x"] }
   expect plan_for("abc", "xyz", [[1, none, none], [1, none, none], [1, 1, 1]]) fails NoWayOut {
     options: ["a", "b", "x"],
+    shut_out: ["c", "y", "z"],
   }
 
   // Everyone has a route here, but none leads to y.
-  expect plan_for("ab", "xy", [[1, none], [1, none]]) fails NoWayOut { options: ["a", "b", "x"] }
+  expect plan_for("ab", "xy", [[1, none], [1, none]]) fails NoWayOut {
+    options: ["a", "b", "x"],
+    shut_out: ["y"],
+  }
 }
 
 // A ninth server joins eight, and every route into it is barred.
 fn add_a_closed_server() -> Plan<Int> {
   Plan.nearby_with_bars(numbered(List.filled(8, 1)), numbered(List.filled(9, 1)), (_, _) => none)
+}
+
+test "a new server that nobody can reach is shut out" {
+  expect add_a_closed_server() fails NoWayOut { options: [0, 1, 2, 3, 4, 5, 6, 7], shut_out: [8] }
+}
+
+test "a refusal leaves out the options that have no part in the trouble" {
+  expect plan_for("abbc", "xxyz", [[1, 1, none], [none, 1, none], [none, none, 1]]) fails NoWayOut {
+    options: ["b", "y"],
+    shut_out: ["a", "x"],
+  }
+}
+
+test "an option whose share stays level is in neither group" {
+  expect Plan.nearby_with_bars(lettered("ab"), lettered("bc"), (from, to) => {
+    if from == "a" and to == "c" { none } else { 1 }
+  }) fails NoWayOut { options: ["a"], shut_out: ["c"] }
+}
+
+test "a region that loses a server is shut in, and the other is shut out" {
+  (before, after) = (numbered(List.filled(8, 1)), numbered([0] + List.filled(7, 1)))
+  expect Plan.nearby_with_bars(before, after, (from, to) => {
+    if from / 4 == to / 4 { 1 } else { none }
+  }) fails NoWayOut { options: [0, 1, 2, 3], shut_out: [4, 5, 6, 7] }
 }
 
 test "a refusal says what's wrong, with the size of both groups" {
@@ -89,7 +117,7 @@ test "one ticket too few is refused" {
   (before, after) = (numbered([most - 1, 1]), numbered([0, 0, most - 2, 1]))
   expect Plan.nearby_with_bars(before, after, (from, to) => {
     if (from, to) == (0, 3) { none } else { 1 }
-  }) fails NoWayOut { options: [0, 2] }
+  }) fails NoWayOut { options: [0, 2], shut_out: [1, 3] }
 }
 
 // This wouldn't compile if `Plan.nearby` could refuse.
@@ -104,5 +132,5 @@ test "a caller whose distances are all numbers has no new failure to handle" {
 test "a refusal that the distance fails with is passed on like any other failure" {
   expect Plan.nearby(numbered([1]), numbered([0, 1]), (_, _) => fail NoWayOut<Int> {
     options: [7],
-  }) fails NoWayOut { options: [7] }
+  }) fails NoWayOut { options: [7], .. }
 }

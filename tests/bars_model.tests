@@ -56,6 +56,18 @@ fn Change.worst_group(self) -> List<Int> {
   closed.min_by(group => (-group.sum(option => @loss(option)), group.size)) else []
 }
 
+// Of the groups that nobody can enter, returns the smallest of those that gain the most. It lists
+// the options with an old weight first.
+fn Change.most_shut_out(self) -> List<Int> {
+  all = [0, 1, 2, 3, 4, 5].sorted_by(option => @before[option] == 0)
+  groups = List.filled_by(64, bits => all.filter(option => ((bits >> option) & 1) == 1))
+  closed = groups.filter(group => group.all(to => all.all(from => {
+    group.has(from) or @loss(from) <= 0 or @loss(to) >= 0 or @distance(from, to) is none
+  })))
+
+  closed.min_by(group => (group.sum(option => @loss(option)), group.size)) else []
+}
+
 test "the plan is the shortest without a barred route, and is refused only if there's none" {
   var rng = random.new(each(0..4)), refused = 0
   lengths = each([0, 1, 2, 3, 4], [Int.min_value(), -1, 0, Int.max_value() - 1, Int.max_value()])
@@ -64,6 +76,7 @@ test "the plan is the shortest without a barred route, and is refused only if th
     plan = change.plan() catch NoWayOut(refusal) {
       expect change.least_distance() is none
       expect refusal.options.sorted() == change.worst_group()
+      expect refusal.shut_out == change.most_shut_out()
       refused += 1
       continue
     }
