@@ -1,5 +1,8 @@
 # Notes
 
+## Open questions
+- **Is it all right that a pattern has to mention the new group?** Programs that read `refusal.options`, or build a `NoWayOut`, compile as they did. But Stet has a record pattern list every field, so `NoWayOut { options }` has to become `NoWayOut { options, .. }`. Any refusal that holds both groups has that cost, and the printed one needs both.
+
 ## What must always hold
 1. If my assignments followed the old weights, they follow the new weights exactly.
 2. Nobody leaves an option whose share stayed level or grew. So scaling all weights by the same factor moves nobody.
@@ -13,6 +16,7 @@
 10. Given the counts, every way of choosing which of an option's members take which route is equally likely, and so is every order of a first draw.
 11. Whatever the bits are, nobody is moved along a barred route, by either redraw, and `routes` doesn't list one. No saving elsewhere outweighs a bar.
 12. The same weights in the same order, with the same distances and bars, always give the same plan. With nothing barred, both calls for a nearby plan give the same one.
+13. In every refusal, the shut-out group's share really grows, and every way into it is really barred.
 
 ## Other rules
 - `redraw` takes bits only for members whose next option is in doubt, in their order. So the same plan, assignments and bits give the same result, in one call or in batches.

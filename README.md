@@ -66,7 +66,7 @@ fn main() {
   before = Weights<Text>.new([("paris", 1), ("dublin", 1)])
   after = Weights<Text>.new([("boston", 1), ("cork", 1)])
   plan = Plan.nearby_with_bars(before, after, distance) catch NoWayOut(refusal) {
-    Console.print("no way out of {refusal.options}")
+    Console.print("no way out of {refusal.options}, or into {refusal.shut_out}")
     return
   }
 
@@ -79,7 +79,12 @@ A bar is for that direction only, and staying put is never barred. The plan is t
 
 **A bar covers one move, and not a chain of them.** With a to c barred in two plans in a row, the first can send a member from a to b, and the second from b to c. So to keep data in a region, bar every route out of the region, in every plan.
 
-**The bars may leave no plan.** Members still only go from an option that shrank to one that grew, and nobody extra is moved to get around a bar. If the open routes haven't room for everyone who has to move, the call fails with `NoWayOut`. Its `options` are a group whose combined share falls, though every way out is barred: each route from an option in the group that shrank to an option outside it that grew. Open one of those routes, or give the group more weight.
+**The bars may leave no plan.** Members still only go from an option that shrank to one that grew, and nobody extra is moved to get around a bar. If the open routes haven't room for everyone who has to move, the call fails with `NoWayOut`. It names two groups, and prints the size of each. The mistake is often in the smaller.
+
+- Its `options` are shut in. Their combined share falls, though every way out is barred: each route from an option in the group that shrank to an option outside it that grew. Open one of those routes, or give the group more weight.
+- The options in its `shut_out` are the opposite. Their combined share grows, though every way in is barred: each route from an option outside the group that shrank to an option in it that grew. Open one of those routes, or give the group less weight.
+
+Of all such groups, each is the one whose share changes most, and of those the smallest. Both list the options with an old weight first, as `before` does, and then the rest, as `after` does. If you add a ninth server to eight and bar every route into it, the eight are shut in and the ninth is shut out.
 
 ## Balanced head counts
 
@@ -153,13 +158,16 @@ The proofs take it that your bits are random and fresh, and they rely on the cla
   - The plan keeps all the rules above.
   - No plan that moves as few members and avoids the bars has a shorter expected distance.
   - `routes` lists no barred route, and neither redraw moves anyone along one, whatever the bits are.
-- The search behind `NoWayOut` isn't proved, so the group that it names is checked. It's proved that if the check passes, the group's combined share falls, and every route is barred from an option in it that shrank to an option outside it that grew. Routes within the group may be open.
+- The search behind `NoWayOut` isn't proved, so the groups that it names are checked. It's proved that if the check passes:
+  - The combined share of `options` falls, and every route is barred from one of them that shrank to an option outside the group that grew.
+  - The combined share of `shut_out` grows, and every route is barred to one of them that grew from an option outside the group that shrank.
+  - Neither lists an option twice. Routes within a group may be open.
 - The random rounding behind `redraw_balanced` isn't proved, so its counts are checked against their bounds. It's proved that the bounds are exact, and that if the check passes, then in the assignments that you get, the members on each route, the members on each option and the moves in all are each their expected value, rounded down or up.
 - The greatest common divisor in `big` isn't proved, so each division by one is checked to leave no remainder. A fraction's value rests on that.
 
 **Only tested:**
 - That the solver ends, and passes its checks. Its answers are also compared with brute force, and with a search for cheaper reroutings.
-- That bars that leave no plan get a `NoWayOut` and not a panic, and that it names the smallest group that accounts for all the members who can't be placed.
+- That bars that leave no plan get a `NoWayOut` and not a panic, and that each of its groups is the smallest of those whose share changes most, in the order given above.
 - That the same input always gives the same plan, and that with nothing barred, both calls for a nearby plan do.
 - That balancing changes nobody's odds, and that every order is equally likely, in a first draw and a balanced redraw. On small inputs, the rounding and the shuffle are each followed through every way that their choices can fall, and the odds are compared exactly. Whole calls are tested by sampling.
 - That the rounding ends and passes its check, and that a balanced redraw takes no bits if nobody is in doubt.

@@ -28,9 +28,9 @@ pub fn transfers<E>(shares: [Share], distance: fn(Size, Size) -> Int? fails E) -
   }
 
   claim if fails Trap(trap) {
-    trap.loses(shares) and every from in 0..shares.size {
+    trap.shut_in.loses(shares) and trap.shut_out.gains(shares) and every from in 0..shares.size {
       every to in 0..shares.size {
-        if can_move(shares, from, to) and trap.has(from) and not trap.has(to) {
+        if can_move(shares, from, to) and trap.is_crossed(from, to) {
           distance(from, to) returns length and length is none
         }
       }
@@ -59,9 +59,9 @@ fn solve(shares: [Share], shrunk: [Size], grown: [Size], costs: Costs) -> Neares
   }
 
   claim if fails Trap(trap) {
-    trap.loses(shares) and every i, from in shrunk {
+    trap.shut_in.loses(shares) and trap.shut_out.gains(shares) and every i, from in shrunk {
       every j, to in grown {
-        if trap.has(from) and not trap.has(to) { costs.between(i, j) is none }
+        if trap.is_crossed(from, to) { costs.between(i, j) is none }
       }
     }
   }

@@ -101,7 +101,7 @@ pub fn Plan.nearby_with_bars<Option: Key + Copy + Owned, E>(
   nearest = nearby.transfers(numbered, (from, to) => {
     distance(shares.key_at(from), shares.key_at(to))
   }) catch Trap(trap) {
-    fail NoWayOut { options: trap.options(shares) }
+    fail refusal_for(trap, shares, before, after)
   }
 
   lotteries = coupling.build(numbered, nearest.transfers)
@@ -114,6 +114,36 @@ pub fn Plan.nearby_with_bars<Option: Key + Copy + Owned, E>(
     moving_count: total_surplus(numbered),
     prices: nearest.prices,
   }
+}
+
+// Names a trap's options. The claims carry what's known of their numbers over to their weights.
+fn refusal_for<Option: Key + Copy + Owned>(
+  trap: Trap,
+  shares: Map<Option, Share>,
+  before: Weights<Option>,
+  after: Weights<Option>,
+) -> NoWayOut<Option> {
+  proved require are_shares_of(shares, before, after)
+  proved require trap.shut_in.loses(shares.values()) and trap.shut_out.gains(shares.values())
+
+  claim result.options.all_distinct(option => option)
+    and result.options.sum(option => loss(before, after, option)) > 0
+  claim result.shut_out.all_distinct(option => option)
+    and result.shut_out.sum(option => loss(before, after, option)) < 0
+  claim every from: Option {
+    every to: Option {
+      leaves = result.options.has(from) and not result.options.has(to)
+      enters = result.shut_out.has(to) and not result.shut_out.has(from)
+      if loss(before, after, from) > 0 and loss(before, after, to) < 0 and (leaves or enters) {
+        shares.position(from) is some(i)
+          and shares.position(to) is some(j)
+          and can_move(shares.values(), i, j)
+          and trap.is_crossed(i, j)
+      }
+    }
+  }
+
+  NoWayOut { options: trap.shut_in.options(shares), shut_out: trap.shut_out.options(shares) }
 }
 
 // Returns the share of members that's expected to move, if they follow the old weights. This is the

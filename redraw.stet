@@ -36,6 +36,8 @@ pub data NoWayOut<Option: Key + Copy + Owned> { options: List<Option>, shut_out:
 pub NoWayOut<Option: Key + Copy + Owned> is Shown {
   fn text(self) -> Text {
     "members have to leave a group of {@options.size.with_noun("option", "options")}, "
-      + "but every route out is barred"
+      + "but every route out is barred, "
+      + "and have to enter a group of {@shut_out.size.with_noun("option", "options")}, "
+      + "but every route in is barred"
   }
 }

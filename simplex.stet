@@ -82,11 +82,7 @@ fn solve(supplies: [Count], demands: [Count], costs: Table) -> Solution {
 
 fn Solution.reversed(self) -> Solution {
   Solution {
-    transfers: @transfers.map(back => Transfer {
-      from: back.to,
-      to: back.from,
-      amount: back.amount,
-    }),
+    transfers: @transfers.map(transfer => transfer.reversed()),
     supply_prices: @demand_prices.map(price => -price),
     demand_prices: @supply_prices.map(price => -price),
   }

@@ -26,6 +26,8 @@ pub fn total_surplus(shares: [Share]) -> Count {
 
 pub data Transfer { from: Size, to: Size, amount: Count }
 
+pub fn Transfer.reversed(self) -> Transfer { Transfer { from: @to, to: @from, amount: @amount } }
+
 // Gives the first surplus to the first shortfall, and so on, which is the northwest corner rule.
 pub fn in_order(shares: [Share]) -> List<Transfer> {
   proved require has_equal_totals(shares)

@@ -1,14 +1,17 @@
-// Finds out why the bars leave no plan. A trap is a group of options that lose more tickets than
-// they gain, though every route out of the group is barred.
+// Finds out why the bars leave no plan.
 
 import ./costs { Costs }
 import ./transport { Share, Transfer }
 
+// The group that's shut in loses more tickets than it gains, though every route out of it is
+// barred. The one that's shut out gains more than it loses, though every route into it is barred.
+pub data Trap { shut_in: Group, shut_out: Group }
+
 // `is_inside` says of each option whether it's in the group.
-pub data Trap { is_inside: List<Bool> }
+pub data Group { is_inside: List<Bool> }
 
 // The costs and the transfers are between positions in `shrunk` and `grown`. If the transfers carry
-// as much as any can, but not everything, this is the smallest trap that holds all that's left.
+// as much as any can, but not everything, each group is the smallest that accounts for what's left.
 pub fn find(
   shares: [Share],
   shrunk: [Size],
@@ -16,6 +19,28 @@ pub fn find(
   costs: Costs,
   carried: [Transfer],
 ) -> Trap {
+  // Being shut out is being shut in, with time running backward.
+  backward = shares.map(share => Share { before: share.after, after: share.before })
+  carried_back = carried.map(transfer => transfer.reversed())
+  Trap {
+    shut_in: shut_in(shares, shrunk, grown, carried, (from, to) => costs.between(from, to) is none),
+    shut_out: shut_in(
+      backward,
+      grown,
+      shrunk,
+      carried_back,
+      (to, from) => costs.between(from, to) is none,
+    ),
+  }
+}
+
+fn shut_in(
+  shares: [Share],
+  shrunk: [Size],
+  grown: [Size],
+  carried: [Transfer],
+  is_barred: fn(Size, Size) -> Bool,
+) -> Group {
   var unsent = shrunk.map(option => shares[option].surplus())
   var senders = List.filled(grown.size, List<Size>())
   for transfer in carried {
@@ -33,40 +58,62 @@ pub fn find(
     if is_inside[shrunk[from]] { continue }
     is_inside[shrunk[from]] = true
     for to, option in grown {
-      if is_inside[option] or costs.between(from, to) is none { continue }
+      if is_inside[option] or is_barred(from, to) { continue }
       is_inside[option] = true
       waiting.extend(senders[to])
     }
   }
 
-  Trap { is_inside }
+  Group { is_inside }
 }
 
-// Checks that the group really is a trap.
+// Checks that the groups really are shut in and shut out.
 pub fn Trap.holds(self, shares: [Share], shrunk: [Size], grown: [Size], costs: Costs) -> Bool {
-  claim if result { @loses(shares) }
+  claim if result { @shut_in.loses(shares) and @shut_out.gains(shares) }
   claim if result {
     every from, source in shrunk {
-      if @has(source) { @shuts_in(from, grown, costs) }
+      (not @shut_in.has(source) or @shut_in.keeps_on_side(true, from, grown, costs))
+        and (@shut_out.has(source) or @shut_out.keeps_on_side(false, from, grown, costs))
     }
   }
 
-  if @is_inside.size != shares.size { return false }
-  for from, source in shrunk {
-    invariant every done in 0..from {
-      if @has(shrunk[done]) { @shuts_in(done, grown, costs) }
-    }
-
-    if not @is_inside[source] { continue }
-    for to, target in grown {
-      if not @is_inside[target] and costs.between(from, to) is not none { return false }
-    }
-  }
-
-  @net_loss(shares) > 0
+  @shut_in.is_inside.size == shares.size
+    and @shut_out.is_inside.size == shares.size
+    and @shut_in.net_loss(shares) > 0
+    and @shut_out.net_loss(shares) < 0
+    and @shut_in.has_no_way_from(true, shrunk, grown, costs)
+    and @shut_out.has_no_way_from(false, shrunk, grown, costs)
 }
 
-fn Trap.net_loss(self, shares: [Share]) -> i128 {
+// Checks that no open route crosses the group's edge from the inside, or else from the outside.
+fn Group.has_no_way_from(
+  self,
+  is_inside: Bool,
+  shrunk: [Size],
+  grown: [Size],
+  costs: Costs,
+) -> Bool {
+  claim if result {
+    every from, source in shrunk {
+      if @has(source) == is_inside { @keeps_on_side(is_inside, from, grown, costs) }
+    }
+  }
+
+  for from, source in shrunk {
+    invariant every done in 0..from {
+      if @has(shrunk[done]) == is_inside { @keeps_on_side(is_inside, done, grown, costs) }
+    }
+
+    if @is_inside[source] != is_inside { continue }
+    for to, target in grown {
+      if @is_inside[target] != is_inside and costs.between(from, to) is not none { return false }
+    }
+  }
+
+  true
+}
+
+fn Group.net_loss(self, shares: [Share]) -> i128 {
   require @is_inside.size == shares.size
 
   claim result == @loss(shares, shares.size)
@@ -79,29 +126,45 @@ fn Trap.net_loss(self, shares: [Share]) -> i128 {
   loss
 }
 
-pub spec fn Trap.has(self, option: Int) -> Bool { @is_inside.get(option) else false }
+pub spec fn Group.has(self, option: Int) -> Bool { @is_inside.get(option) else false }
 
-// From this position, the route to each of these options is barred unless it stays in the group.
-pub spec fn Trap.shuts_in(self, from: Size, grown: [Size], costs: Costs) -> Bool {
+// From this position, the route to each of these options is barred unless it's on the same side of
+// the group's edge, which is the inside or else the outside.
+pub spec fn Group.keeps_on_side(
+  self,
+  is_inside: Bool,
+  from: Size,
+  grown: [Size],
+  costs: Costs,
+) -> Bool {
   every to, target in grown {
-    @has(target)
+    @has(target) == is_inside
       or (from < costs.supply_count and to < costs.demand_count and costs.between(from, to) is none)
   }
 }
 
-pub spec fn Trap.loses(self, shares: [Share]) -> Bool {
+pub spec fn Group.loses(self, shares: [Share]) -> Bool {
   @is_inside.size == shares.size and @loss(shares, shares.size) > 0
 }
 
+pub spec fn Group.gains(self, shares: [Share]) -> Bool {
+  @is_inside.size == shares.size and @loss(shares, shares.size) < 0
+}
+
+// This route leaves the group that's shut in, or enters the one that's shut out.
+pub spec fn Trap.is_crossed(self, from: Int, to: Int) -> Bool {
+  (@shut_in.has(from) and not @shut_in.has(to)) or (@shut_out.has(to) and not @shut_out.has(from))
+}
+
 // How many more tickets the group loses than it gains, among the first `count` options.
-pub spec fn Trap.loss(self, shares: [Share], count: Int) -> Int {
+pub spec fn Group.loss(self, shares: [Share], count: Int) -> Int {
   range_list(0, count).sum(i => {
     if @has(i) and shares.get(i) is some(share) { share.before - share.after } else { 0 }
   })
 }
 
 // Returns the options in the group, given all of them in order.
-pub fn Trap.options<Option: Key + Copy + Owned>(self, shares: Map<Option, Share>) -> List<Option> {
+pub fn Group.options<Option: Key + Copy + Owned>(self, shares: Map<Option, Share>) -> List<Option> {
   require @is_inside.size == shares.size
 
   claim every i in 0..shares.size { result.has(shares.key_at(i)) == @has(i) }

@@ -9,16 +9,23 @@ fn costs_of(distances: [Int; 9]) -> Costs {
   Costs.new(3, 3, (from, to) => if from < 2 and to > 0 { none } else { distances[3 * from + to] })
 }
 
-fn trap_of(options: [Int]) -> Trap { Trap { is_inside: List.filled_by(6, i => options.has(i)) } }
-
-fn is_accepted(options: [Int]) -> Bool {
-  trap_of(options).holds(shares, [0, 1, 2], [3, 4, 5], costs_of([0; 9]))
+fn trap_of(inside: [Int], outside: [Int]) -> Trap {
+  Trap {
+    shut_in: Group { is_inside: List.filled_by(6, i => inside.has(i)) },
+    shut_out: Group { is_inside: List.filled_by(6, i => outside.has(i)) },
+  }
 }
 
-test "a trap has just the options that are shut in, whatever the distances" (distances: [Int; 9]) {
+fn is_accepted(inside: [Int], outside: [Int] = [2, 4, 5]) -> Bool {
+  trap_of(inside, outside).holds(shares, [0, 1, 2], [3, 4, 5], costs_of([0; 9]))
+}
+
+test "a trap has just the options that are shut in or out, whatever the distances" (
+  distances: [Int; 9],
+) {
   costs = costs_of(distances)
   carried = simplex.cheapest([1, 1, 1], [1, 1, 1], costs).transfers
-  expect find(shares, [0, 1, 2], [3, 4, 5], costs, carried) == trap_of([0, 1, 3])
+  expect find(shares, [0, 1, 2], [3, 4, 5], costs, carried) == trap_of([0, 1, 3], [2, 4, 5])
 }
 
 test "the check accepts a trap" { expect is_accepted([0, 1, 3]) }
@@ -29,4 +36,13 @@ test "the check refuses a group that has a way out" {
 
 test "the check refuses a group that has room for all its members" {
   expect not is_accepted([]) and not is_accepted([0, 3]) and not is_accepted([0, 1, 2, 3, 4, 5])
+}
+
+test "the check refuses a group that has a way in" {
+  expect not is_accepted([0, 1, 3], [4, 5]) and not is_accepted([0, 1, 3], [1, 2, 3, 4, 5])
+}
+
+test "the check refuses a group that can fill itself" {
+  expect not is_accepted([0, 1, 3], []) and not is_accepted([0, 1, 3], [2, 4])
+  expect not is_accepted([0, 1, 3], [0, 1, 2, 3, 4, 5])
 }
