@@ -96,7 +96,8 @@ fn Search.few_fallen(self) -> List<Size>? {
 // Chooses among the sources that save a sink this much. Going by how they're listed could use up
 // just the ones that other sinks need, and each such mistake takes a long chain of pivots to undo.
 //
-// So this takes the nearest to the root, which keeps the chains short. Of those it takes the
+// So this first passes over sources that are far too small for the sink, which would take a pivot
+// each. Then it takes the nearest to the root, which keeps the chains short. Of those it takes the
 // dearest overall, which other sinks are the least likely to want.
 fn Search.choose(
   self,
@@ -113,7 +114,9 @@ fn Search.choose(
     if tree.prices[source] + cost == offer and not is_barred(start + source) { tied.push(source) }
   }
 
-  source = tied.min_by(each => (tree.depths[each], -@totals[each]))
-    else panic("some source made the offer")
+  enough = tree.nodes[sink].flow / 4
+  source = tied.min_by(
+    each => (-min(tree.nodes[each].flow, enough), tree.depths[each], -@totals[each])
+  ) else panic("some source made the offer")
   Shortcut { source, sink, cost: costs[start + source] }
 }
