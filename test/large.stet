@@ -1,5 +1,6 @@
 // Runs large inputs through the built package, and checks the answers another way.
 
+import big
 import random
 import redraw { Fraction, NoWayOut, Plan, Weights }
 
@@ -103,6 +104,38 @@ fn check_long_chain() {
   }
 }
 
+// The weights 1 to a million are reversed, with one member on each option.
+fn check_expected_moves() {
+  count = 1_000_000
+  before = Weights<Int>.new(List.filled_by(count, i => (i, i + 1)))
+  plan = Plan(before, Weights<Int>.new(List.filled_by(count, i => (i, count - i))))
+  start = Clock.monotonic()
+  expected = plan.expected_moves(List.filled_by(count, i => i))
+  took = Clock.monotonic() - start
+  if took >= 20s { fail TooSlow { took } }
+
+  // A float shows only the first digits, so the sum is also worked out modulo a large prime.
+  prime: i128 = (1 << 61) - 1
+  var top: i128 = 0, bottom: i128 = 1
+  for weight in 500_001..=count {
+    (top, bottom) =
+      ((top * weight + (2 * weight - count - 1) * bottom) % prime, bottom * weight % prime)
+  }
+
+  (numerator, denominator) = (expected.numerator, expected.denominator)
+  if expected.to_float() != 306852.6262931241
+      or modulo(numerator, prime) * bottom % prime != top * modulo(denominator, prime) % prime
+      or numerator.gcd(denominator).to_u64() != 1 {
+    fail Mismatch { what: "expected moves" }
+  }
+}
+
+fn modulo(number: big.Nat, modulus: i128) -> i128 {
+  var rest: i128 = 0
+  for _, limb in reverse number.limbs { rest = ((rest << 64) + limb) % modulus }
+  rest
+}
+
 fn main() {
   var rng = random.new(1)
   check_many_members(edit rng)
@@ -117,4 +150,5 @@ fn main() {
   check_mostly_barred()
   check_refusal()
   check_long_chain()
+  check_expected_moves()
 }

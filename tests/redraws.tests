@@ -100,3 +100,8 @@ test "the expected moves add up each member's own chance of leaving" {
   expect plan.expected_moves([]) == Fraction(0, 1)
   expect plan.expected_moves([0, 7]) fails UnknownOption { member: 1 }
 }
+
+test "reversing four weights moves a member and a twelfth" {
+  plan = Plan(numbered([1, 2, 3, 4]), numbered([4, 3, 2, 1]))
+  expect plan.expected_moves([0, 1, 2, 3]) == Fraction(13, 12)
+}
