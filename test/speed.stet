@@ -228,6 +228,7 @@ type Shape =
   | replaced  // Nearly equal options all give way to others, so the routes form one long chain.
   | nudged  // Every weight changes by 1, so the moves in all are very nearly 0.
   | paired  // Two options of related weights lose one member between them, so the moves are whole.
+  | late  // Such pairs lose a member and a half, by chances with different denominators.
 
 fn Shape.plan(self, options: Size, edit rng: random.Rng) -> Plan<Int> {
   large = List.filled_by(options, _ => rng.between(1 << 39, 1 << 40))
@@ -243,6 +244,11 @@ fn Shape.plan(self, options: Size, edit rng: random.Rng) -> Plan<Int> {
       light = large[..half]
       kept = List.filled(half, 1) + light.map(weight => 3 * weight - 3)
       (light + light.map(weight => 3 * weight), kept + [light.sum() + 2 * half])
+    }
+    :late => {
+      light = large[..half].map(weight => 2 * weight + 1)
+      kept = List.filled(half, 1) + light.map(weight => weight - 2)
+      (light + light.map(weight => 2 * weight), kept + [2 * light.sum() + half])
     }
   }
 
@@ -276,6 +282,40 @@ fn check_many_routes(edit rng: random.Rng) {
   }
 }
 
+fn time_of<E>(check: fn() -> Bool fails E) -> Duration {
+  start = Clock.monotonic()
+  if not check() { panic("the timed check holds") }
+  Clock.monotonic() - start
+}
+
+// Whatever the chances of leaving are, adding them up should take no longer than listing them and
+// checking that the sum is in lowest terms.
+fn check_sums(edit rng: random.Rng) {
+  count = 40_000
+  members = List.filled_by(count, i => i)
+  var plans = Shape.all.map(shape => ("{shape}", shape.plan(count, edit rng)))
+  for listing in Listing.all {
+    weights = listing.points(count, edit rng).map(point => point + 1)
+    plans.push(
+      ("{listing}", Plan(numbered(weights), numbered(weights.map(weight => count + 1 - weight))))
+    )
+  }
+
+  for (what, plan) in plans {
+    answer = plan.expected_moves(members)
+    job = "expected moves of {what} weights"
+    expect_as_quick(
+      job,
+      () => time_of(() => plan.expected_moves(members) == answer),
+      () => {
+        time_of(
+          () => plan.routes().size > 0 and answer.numerator.gcd(answer.denominator).to_u64() == 1
+        )
+      },
+    )
+  }
+}
+
 fn main() {
   var rng = random.new(1)
   check_listings(edit rng)
@@ -285,4 +325,5 @@ fn main() {
   check_fits(1000, Listing.all, edit rng)
   check_fits(3000, [:ascending], edit rng)
   check_ties(edit rng)
+  check_sums(edit rng)
 }
