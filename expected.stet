@@ -4,7 +4,7 @@ part of plan
 
 // Returns how many moves to expect from redrawing these very assignments, whether or not they
 // follow the old weights. The fraction can grow by a few bytes for each shrinking option that has
-// members, so the time can be quadratic in the number of those.
+// members, and putting it in lowest terms takes time that's quadratic in its length.
 pub fn Plan.expected_moves(self, assignments: [Option]) -> Fraction fails UnknownOption {
   claim succeeds == every option in assignments { @knows(option) }
   claim if fails UnknownOption(refusal) { @is_first_unknown(assignments, refusal.member) }
@@ -24,35 +24,29 @@ pub fn Plan.expected_moves(self, assignments: [Option]) -> Fraction fails Unknow
     counts.increment(number)
   }
 
-  var expected = Fraction(0, 1)
-  spec var done = 0
+  var terms = List<Term>()
   for number, count in counts {
-    invariant done + @leaving_from(_rest.entry_list()) == @leaving_from(counts.entry_list())
-    invariant expected.equals(done, @whole())
+    invariant means.all_divide(terms, @whole())
+    invariant means.total(terms, @whole()) + @leaving_from(_rest.entry_list())
+      == @leaving_from(counts.entry_list())
 
-    if @shares.value_at(number).surplus() > 0 {
-      moves = @moves_from(number, count)
-      spec so_far = expected
-      expected = expected.plus(moves)
-      proof adds_over_whole(so_far, moves, expected, done, count * @leaving(number), @whole())
-      spec done += count * @leaving(number)
-    }
+    if @shares.value_at(number).surplus() > 0 { terms.push(@moves_from(number, count)) }
   }
 
+  expected = means.sum_of(terms)
+  proof means.adds_up_over(expected, terms, @whole())
   expected
 }
 
 // Returns how many moves to expect from this many members on an option that shrank.
-fn Plan.moves_from(self, number: Size, count: Size) -> Fraction {
+fn Plan.moves_from(self, number: Size, count: Size) -> Term {
   require number < @shares.size, @shares.value_at(number).surplus() > 0
 
-  claim result.equals(count * @leaving(number), @whole())
+  claim result.divides(@whole()) and result.part_of(@whole()) == count * @leaving(number)
 
   share = @shares.value_at(number)
-  chance = Fraction(share.surplus(), share.before)
   proof size_divides_product(@lotteries, number)
-  proof expands(chance, share.surplus(), share.before, @leaving(number), @whole())
-  chance.times(count)
+  Term { members: count, tickets: share.surplus(), out_of: share.before }
 }
 
 // Chances are counted out of this, since every lottery's size divides it.

@@ -81,7 +81,7 @@ pub spec fn Place.is_of(self, terms: [Term]) -> Bool {
 // it takes weights that were chosen for the purpose to bring a sum too near one to tell.
 const estimate_bits = 256
 
-// Adding up unrelated fractions exactly takes quadratic time, so that's only done if a close
+// Adding up unrelated fractions exactly is slow, so that's only done if a close
 // estimate leaves the answer in doubt.
 pub fn locate(terms: [Term]) -> Place {
   claim result.is_of(terms)
@@ -119,8 +119,7 @@ pub fn locate(terms: [Term]) -> Place {
   place
 }
 
-// Means with the same denominator are added one after another, so that they cancel early if they
-// can.
+// Means with the same denominator are put side by side, so that they cancel early if they can.
 fn exact_sum(terms: [Term]) -> Fraction {
   spec whole = product(terms)
 
@@ -128,18 +127,41 @@ fn exact_sum(terms: [Term]) -> Fraction {
 
   proof product_is_common(terms)
   sorted = terms.sorted_by(term => term.exact().denominator.limbs)
-  var sum = Fraction(0, 1)
-  for at, term in sorted {
-    invariant sum.equals(total(sorted[..at], whole), whole)
+  prove all_divide(sorted, whole) and total(sorted, whole) == total(terms, whole)
+  sum = sum_of(sorted)
+  proof adds_up_over(sum, sorted, whole)
+  sum
+}
 
+// A sum can grow with every term, so adding them one by one would go over a long number once for
+// each. Adding up each half by itself keeps nearly all the numbers short.
+pub fn sum_of(terms: [Term]) -> Fraction {
+  claim adds_up(result, terms)
+  claim terminates
+
+  spec whole = product(terms)
+  proof product_is_common(terms)
+  if terms.is_empty() { return Fraction(0, 1) }
+  if terms is [term] {
     mean = term.exact()
-    spec so_far = sum
-    sum = sum.plus(mean)
     proof expands(mean, term.members * term.tickets, term.out_of, term.part_of(whole), whole)
-    proof adds_over_whole(so_far, mean, sum, total(sorted[..at], whole), term.part_of(whole), whole)
+    return mean
   }
 
+  (front, back) = (terms[..terms.size / 2], terms[terms.size / 2..])
+
+  // allow(deep-input): Each call halves the terms.
+  (first, second) = (sum_of(front), sum_of(back))
+  sum = first.plus(second)
+  proof adds_up_over(first, front, whole)
+  proof adds_up_over(second, back, whole)
+  proof adds_over_whole(first, second, sum, total(front, whole), total(back, whole), whole)
+  prove total(terms, whole) == total(front, whole) + total(back, whole)
   sum
+}
+
+pub spec fn adds_up(sum: Fraction, terms: [Term]) -> Bool {
+  sum.equals(total(terms, product(terms)), product(terms))
 }
 
 fn Term.exact(self) -> Fraction {
@@ -223,6 +245,16 @@ pub proof fn rounds_over(count: Int, terms: [Term], whole: Int) {
 
   product_is_common(terms)
   totals_agree(terms, whole, product(terms))
+}
+
+pub proof fn adds_up_over(sum: Fraction, terms: [Term], whole: Int) {
+  require adds_up(sum, terms), all_divide(terms, whole)
+
+  claim sum.equals(total(terms, whole), whole)
+
+  product_is_common(terms)
+  totals_agree(terms, whole, product(terms))
+  fraction.same_value(sum, total(terms, product(terms)), product(terms), total(terms, whole), whole)
 }
 
 proof fn totals_agree(terms: [Term], one: Int, other: Int) {

@@ -35,3 +35,9 @@ test "a mean that's very nearly whole is placed on the right side" {
   // The product of the bottoms is just above 2^(61 * count).
   expect place.clearance is some(bits) and 61 * count < bits <= 61 * count + 2
 }
+
+test "any number of terms add up as they do in plain arithmetic" (parts: List<(Few, Few, Bottom)>) {
+  terms = parts.map(((members, tickets, out_of)) => Term { members, tickets, out_of })
+  sixtieths = parts.sum(((members, tickets, out_of)) => members * tickets * 60 / out_of)
+  expect sum_of(terms) == Fraction(sixtieths, 60)
+}

@@ -3,7 +3,7 @@
 part balanced, decks, expected, moves, routes, tallies
 
 import ./coupling { arrivals, is_coupling, is_maximal, only_the_surplus_moves, staying }
-import ./fraction { Fraction, adds_over_whole, expands }
+import ./fraction { Fraction }
 import ./lottery { Lottery }
 import ./nearby
 import ./redraw { NoWayOut }

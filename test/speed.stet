@@ -276,7 +276,7 @@ fn Shape.time(self, options: Size, edit rng: random.Rng) -> Duration {
 // A balanced redraw's work should grow with its routes, and not with their square.
 fn check_many_routes(edit rng: random.Rng) {
   var other = random.new(rng.below(1000))
-  for shape in Shape.all {
+  for shape in Shape.all.filter(shape => shape != :late) {  // `check_long_sums` has that one.
     what = "balancing {shape} options"
     expect_as_quick(what, () => shape.time(60_000, edit rng), () => shape.time(600, edit other))
   }
@@ -293,7 +293,8 @@ fn time_of<E>(check: fn() -> Bool fails E) -> Duration {
 fn check_sums(edit rng: random.Rng) {
   count = 40_000
   members = List.filled_by(count, i => i)
-  var plans = Shape.all.map(shape => ("{shape}", shape.plan(count, edit rng)))
+  shapes: List<Shape> = [:unrelated, :replaced, :nudged]
+  var plans = shapes.map(shape => ("{shape}", shape.plan(count, edit rng)))
   for listing in Listing.all {
     weights = listing.points(count, edit rng).map(point => point + 1)
     plans.push(
@@ -316,6 +317,34 @@ fn check_sums(edit rng: random.Rng) {
   }
 }
 
+// Where chances cancel late, a sum grows long on the way to a short answer. That should take no
+// longer than a sum of as many unrelated chances, which `check_sums` keeps quick.
+fn check_long_sums(edit rng: random.Rng) {
+  count = 30_000
+  members = List.filled_by(count, i => i)
+  unrelated = Shape.unrelated.plan(2 * count, edit rng)  // Half of these options shrink.
+  for shape in [Shape.paired, Shape.late] {
+    plan = shape.plan(count, edit rng)
+    expect_as_quick(
+      "expected moves of {shape} weights",
+      () => time_sum(plan, count),
+      () => time_sum(unrelated, 2 * count),
+    )
+    expect_as_quick(
+      "balancing {shape} options",
+      () => time_of(() => {
+        plan.redraw_balanced(members, () => rng.next()).assignments.size == count
+      }),
+      () => time_sum(unrelated, 2 * count),
+    )
+  }
+}
+
+fn time_sum(plan: Plan<Int>, options: Size) -> Duration {
+  members = List.filled_by(options, i => i)
+  time_of(() => not plan.expected_moves(members).numerator.is_zero())
+}
+
 fn main() {
   var rng = random.new(1)
   check_listings(edit rng)
@@ -326,4 +355,5 @@ fn main() {
   check_fits(3000, [:ascending], edit rng)
   check_ties(edit rng)
   check_sums(edit rng)
+  check_long_sums(edit rng)
 }
