@@ -118,8 +118,9 @@ fn tied_nearby_plans() -> Text {
   })
 }
 
+// The digest holds every run and every machine to one answer. A change to the solver may change it.
 test "ties are settled in the same way every time" {
-  expect tied_nearby_plans() == tied_nearby_plans()
+  expect tied_nearby_plans() == "bac696b249349538"
 }
 
 test "with nothing barred, ties are settled in the same way" {
