@@ -110,28 +110,42 @@ A balanced redraw takes no bits if nobody's next option is in doubt, or if it re
 
 ## Speed
 
-These times are from bench/main.stet, with Ints as options.
+These times are from bench/main.stet, on one core, with Ints as options.
 
 | Job | Time |
 |-|-|
 | Planning for a million options | 0.2 s |
-| Redrawing ten million members, over 100 options or a million | 0.4 s or 2.4 s |
-| A first draw of a million members over 1,000 options, or their balanced redraw | 0.04 s or 0.08 s |
-| A balanced redraw of ten million members, over 100 options or a million | 0.8 s or 14 s |
-| A nearby plan from 1,000 options to 1,000, or from 3,000 to 3,000 | 0.15 s or 1.7 s |
-| The same with random distances, and half of the routes barred | 0.3 s or 4 s |
-| A nearby plan from 100 options to 100,000 | 4.5 s |
-| `expected_moves` over 10,000 options with unrelated weights | 0.2 s, and it's quadratic in those |
+| Redrawing ten million members, over 100 options or a million | 0.4 s or 3 s |
+| A first draw of a million members over 1,000 options, or their balanced redraw | 0.02 s or 0.04 s |
+| A balanced redraw of ten million members, over 100 options or a million | 0.4 s or 11 s |
+| A nearby plan from 1,000 options to 1,000, or from 3,000 to 3,000 | 0.1 s or 0.9 s |
+| The same with random distances, and half of the routes barred | 0.1 s or 1.2 s |
+| A nearby plan from 100 options to 100,000 | 2.7 s |
+| A nearby plan by zones, from 100 options to 100,000 or to a million | 0.1 s or 2 s |
+| A nearby plan that bars moves to smaller servers, from 3,000 to 3,000 or from 100 to 100,000 | 0.15 s |
+| `expected_moves` when the weights 1 to a million are reversed | 2 s |
+| `expected_moves` over 10,000 or 100,000 options with unrelated 40-bit weights | 0.02 s or 0.7 s |
 
 Once a plan is made, a redraw's work goes by the members that it's given, so they can be redrawn one at a time. A balanced redraw's goes by its members and the routes from their options, and a first draw's by its members and all the options.
 
-There's one slow case. If an expected count is whole, or within about 2^-230 of whole, a balanced redraw has to add it up exactly. That's quick if the chances have few denominators, or those with the same one cancel, as with equal weights. Weights that were chosen to defeat that can make it quadratic in the routes.
+A nearby plan needs 8 bytes for each pair of an option that shrank and one that grew, and the program stops if that much memory isn't there. For 100,000 options to 100,000, that's 80 GB. Bars add a bit or two for each pair, and nothing if there are none. The time is about the same whichever side has more options. On that side, options with all the same distances and bars are solved as one, which is why zones are quick.
 
-Nearby plans and `expected_moves` are exact at every size, and cost what that takes. `expected_moves` over 100,000 options with unrelated 40-bit weights takes 23 s, and gives a fraction of 750,000 digits.
+### The slowest inputs known
 
-A nearby plan needs 8 bytes for each pair of an option that shrank and one that grew, and the program stops if that much memory isn't there. For 100,000 options to 100,000, that's 80 GB. The times above are for similar weights. Very uneven ones can take far longer: 3,000 options to 3,000 took 25 to 50 s, with weights that fall off as 1, 1/2, 1/3 and so on, and squared distances.
+Nearby plans and `expected_moves` are exact at every size, and cost what that takes. The nearby plans above have similar weights. These take longer, and only some of them are in the benchmark:
 
-Bars add a bit or two for each pair, and nothing if there are none. Bars that force a long chain of reroutings are slow too: where each option had only two routes, and every one had to give up its nearer, 1,000 options to 1,000 took 2 s, and 3,000 to 3,000 took 50 s.
+| Nearby plan | Time |
+|-|-|
+| 100 options to a million, where a distance is a size times a price | over 4 minutes |
+| The same from 100 to 100,000, with similar or very uneven weights | 15 s or 40 s |
+| 100 options to a million, at scattered points, so that no two are alike | 75 to 90 s |
+| 100 options to a million, where each distance is 0 or 1 at random | 16 s |
+| Moves to smaller servers are barred, and the other distances are random, from 3,000 to 3,000 or from 100 to 100,000 | 8 s |
+| 3,000 options to 3,000, with very uneven weights, such as 1, 1/2, 1/3 and so on | up to 25 s |
+
+The time of `expected_moves` is still quadratic in the length of its fraction, which grows with each shrinking option whose weight is unrelated to the others'. For 100,000 options with 40-bit weights, the fraction has 750,000 digits. A million such options take 40 s.
+
+A balanced redraw has to add up an expected count in the same way if it's whole, or within about 2^-230 of whole. That's quick if the chances have few denominators, or those with the same one cancel, as with equal weights. Weights that were chosen to defeat that can make it quadratic in the routes: 60,000 such options take about a second.
 
 ## What's proved
 
@@ -174,8 +188,9 @@ The proofs take it that your bits are random and fresh, and they rely on the cla
 - That `Plan(before, after)` fills the options in order, and that a nearby plan asks for each distance just once.
 - That fractions are in lowest terms, and how they print and convert to floats.
 - That batches of `redraw` give the same result as one call, and that a member whose next option is certain uses no bits there.
-- That the order of the options doesn't slow a nearby plan down, but only between many options on a line and one at each end. With other distances it can: one plan from 3,000 equal options to 3,000 took 92 s sorted, and 0.2 s reversed (see REVIEWS.md).
-- That a large plan doesn't slow a small call down, and that a balanced redraw's time grows in step with its routes.
+- That the order of the options doesn't stall a nearby plan, for points on a line and for four rules on sizes, and that six kinds of tied distances don't either.
+- That `expected_moves` is quick for several patterns of weights.
+- That a large plan doesn't slow a small call down, and that a balanced redraw's time grows in step with its routes, apart from the slow case above.
 - That the calls other than `Plan(before, after)` never panic. Their claims are about the calls that return.
 
 tests/model.tests also compares redraws and their fractions with a plain version, on weights of 1 to 60 bits.
