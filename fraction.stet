@@ -86,13 +86,6 @@ pub proof fn expands(fraction: Fraction, top: Int, bottom: Int, part: Int, whole
   claim fraction.equals(part, whole)
 }
 
-// A fraction equals any ratio that's equal to one that it equals.
-pub proof fn same_value(fraction: Fraction, top: Int, bottom: Int, part: Int, whole: Int) {
-  require fraction.equals(top, bottom), whole > 0, part * bottom == top * whole
-
-  claim fraction.equals(part, whole)
-}
-
 // Two fractions of the same whole add up as their tops do.
 pub proof fn adds_over_whole(
   first: Fraction,

@@ -127,7 +127,6 @@ fn exact_sum(terms: [Term]) -> Fraction {
 
   proof product_is_common(terms)
   sorted = terms.sorted_by(term => term.exact().denominator.limbs)
-  prove all_divide(sorted, whole) and total(sorted, whole) == total(terms, whole)
   sum = sum_of(sorted)
   proof adds_up_over(sum, sorted, whole)
   sum
@@ -254,7 +253,6 @@ pub proof fn adds_up_over(sum: Fraction, terms: [Term], whole: Int) {
 
   product_is_common(terms)
   totals_agree(terms, whole, product(terms))
-  fraction.same_value(sum, total(terms, product(terms)), product(terms), total(terms, whole), whole)
 }
 
 proof fn totals_agree(terms: [Term], one: Int, other: Int) {

@@ -100,6 +100,7 @@ fn Group.has_no_way_from(
   }
 
   for from, source in shrunk {
+    // Importers prove this function again, and the invariant keeps that quick.
     invariant every done in 0..from {
       if @has(shrunk[done]) == is_inside { @keeps_on_side(is_inside, done, grown, costs) }
     }
