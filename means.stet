@@ -81,8 +81,8 @@ pub spec fn Place.is_of(self, terms: [Term]) -> Bool {
 // it takes weights that were chosen for the purpose to bring a sum too near one to tell.
 const estimate_bits = 256
 
-// Adding up unrelated fractions exactly is slow, so that's only done if a close
-// estimate leaves the answer in doubt.
+// Adding up unrelated fractions exactly is slow, so that's only done if a close estimate leaves the
+// answer in doubt.
 pub fn locate(terms: [Term]) -> Place {
   claim result.is_of(terms)
 
