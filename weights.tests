@@ -24,3 +24,9 @@ test "a refusal says what was wrong" {
   expect "{WeightsError.no_positive_weight}" == "no option has a positive weight"
   expect "{WeightsError.total_too_large}" == "the weights add up to more than 9223372036854775807"
 }
+
+test "weights with several faults are refused for the first position that has one" {
+  expect Weights<Text>.new([("a", 1), ("a", 1), ("b", -1)]) fails :repeated(1)
+  expect Weights<Text>.new([("a", 1), ("a", -1)]) fails :negative(1)
+  expect Weights<Text>.new([("a", Int.max_value()), ("b", 1), ("c", -1)]) fails :total_too_large
+}

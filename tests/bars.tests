@@ -1,5 +1,5 @@
 import random
-import redraw { Fraction, NoWayOut, Plan, Weights }
+import redraw { Fraction, NoWayOut, Plan, Route, Weights }
 import ../helpers { Script }
 import ./cases { lettered, numbered, route_lines }
 
@@ -54,6 +54,60 @@ test "staying put and the way back are never asked about, so they bar nothing" {
   expect plan.expected_moves(["a", "a", "b", "c"]) == Fraction(1, 1)
 }
 
+test "if no share changes, no distance is asked for, and nothing is refused" {
+  var asked = 0
+  plan = Plan.nearby_with_bars(lettered("abb"), lettered("bbbbbbaaa"), (_, _) => {
+    asked += 1
+    none
+  })
+
+  expect asked == 0 and plan.routes().is_empty() and plan.turnover() == Fraction(0, 1)
+}
+
+test "a bar covers one plan, so two in a row can carry a member around it" {
+  var members: List<Text> = ["a"], no_bits = Script { words: [] }
+  for (before, after) in [("a", "b"), ("b", "c")] {
+    plan = Plan.nearby_with_bars(lettered(before), lettered(after), (from, to) => {
+      if from == "a" and to == "c" { none } else { 1 }
+    })
+
+    members = plan.redraw(members, () => no_bits.next()).assignments
+  }
+
+  expect members == ["c"]
+}
+
+type Server = (Text, Int)
+
+fn equal_servers(servers: [Server]) -> Weights<Server> {
+  Weights<Server>.new(servers.map(server => (server, 1)))
+}
+
+fn whole_server_moves(from: Server, to: Server) -> Route<Server> {
+  Route<Server> { from, to, share: Fraction(1, 4), chance: Fraction(1, 1) }
+}
+
+test "bars keep members in the region that a plain plan would move them out of" {
+  before = equal_servers([("eu", 1), ("eu", 2), ("us", 1), ("us", 2)])
+  after = equal_servers([("us", 1), ("us", 3), ("eu", 1), ("eu", 3)])
+  plain = Plan(before, after)
+  expect plain.routes()
+    == [whole_server_moves(("eu", 2), ("us", 3)), whole_server_moves(("us", 2), ("eu", 3))]
+
+  barred = Plan.nearby_with_bars(before, after, (from, to) => if from.0 == to.0 { 1 } else { none })
+  expect barred.routes()
+    == [whole_server_moves(("eu", 2), ("eu", 3)), whole_server_moves(("us", 2), ("us", 3))]
+  expect plain.turnover() == Fraction(1, 2) and barred.turnover() == Fraction(1, 2)
+}
+
+test "options that differ only by a bar and the largest distance aren't taken for each other" {
+  plan = Plan.nearby_with_bars(lettered("ab"), lettered("xyuv"), (from, to) => {
+    if from == "b" { 0 } else if to == "x" or to == "u" { Int.max_value() } else { none }
+  })
+
+  expect route_lines(plan) == ["a>x 1/4 1/2", "a>u 1/4 1/2", "b>y 1/4 1/2", "b>v 1/4 1/2"]
+}
+
 test "a refusal names the options that are shut in and shut out, and no others" {
   expect plan_for("a", "x", [[none]]) fails NoWayOut { options: ["a"], shut_out: ["x"] }
   expect plan_for("abc", "xyz", [[1, none, none], [1, none, none], [1, 1, 1]]) fails NoWayOut {
@@ -102,6 +156,20 @@ test "a refusal says what's wrong, with the size of both groups" {
     and "{refusal}"
       == "members have to leave a group of 8 options, but every route out is barred, "
         + "and have to enter a group of 1 option, but every route in is barred"
+}
+
+test "both groups list the options with an old weight first, and then the rest" {
+  expect Plan.nearby_with_bars(lettered("mdddkbbb"), lettered("zzykkxmm"), (from, to) => {
+    if from is "d" | "b" and to is "m" | "y" { 1 } else { none }
+  }) fails NoWayOut { options: ["m", "d", "b", "y"], shut_out: ["k", "z", "x"] }
+}
+
+test "a refusal can shut in fewer options than it shuts out" {
+  expect plan_for("a", "yx", [[none, none]]) fails NoWayOut(refusal)
+    and refusal == NoWayOut<Text> { options: ["a"], shut_out: ["y", "x"] }
+    and "{refusal}"
+      == "members have to leave a group of 1 option, but every route out is barred, "
+        + "and have to enter a group of 2 options, but every route in is barred"
 }
 
 // Option 1 stays level, grows or shrinks, and each time could pass on the members that it's sent.

@@ -1,7 +1,7 @@
 import random
 import redraw { Fraction, Move, Plan, StuckBits, UnknownOption, Weights }
 import ../helpers { OutOfBits, Script }
-import ./cases { Draft, Option, expect_exact, numbered, weights_of }
+import ./cases { Draft, Option, expect_exact, lettered, numbered, weights_of }
 
 test "a redraw returns the assignments, the moves and the turnover" {
   plan = Plan(
@@ -91,6 +91,14 @@ test "bits that run out or get stuck fail the redraw" {
   var script = Script { words: [0] }
   expect plan.redraw([0, 0], () => script.next()) fails OutOfBits {}
   expect plan.redraw([0], () => 0xffff_ffff_ffff_ffff) fails StuckBits {}
+}
+
+test "only a balanced redraw looks for unknown options before it takes any bits" {
+  plan = Plan(lettered("a"), lettered("ab"))
+  var empty = Script { words: [] }
+  expect plan.redraw(["a", "z"], () => empty.next()) fails OutOfBits {}
+  expect plan.redraw_balanced(["a", "z"], () => empty.next()) fails UnknownOption { member: 1 }
+  expect plan.redraw(["z", "a"], () => empty.next()) fails UnknownOption { member: 0 }
 }
 
 test "the expected moves add up each member's own chance of leaving" {
