@@ -2,20 +2,27 @@
 
 import bitset { BitSet }
 
-// Every Int is a cost, so the bars are kept beside the cells, and take no memory if there are none.
-// A barred cell holds the largest Int, only so that the solver seldom has to look up its bar.
-pub type Table { pub readonly cells: List<Int>, pub readonly bars: BitSet }
-  claim every index: Int {
-    if @bars.has(index) { index < @cells.size }
-  }
-
-// The table has a row for each item on the larger side, which is how the solver reads them.
+// Looks a cost up by its supply and its demand. The table has a row for each item on the larger
+// side, and a column for each on the smaller, which is how the solver reads them.
 pub type Costs {
   pub readonly supply_count: Size,
   pub readonly demand_count: Size,
   pub readonly table: Table,
 }
   claim @table.cells.size == @supply_count * @demand_count
+
+// Every Int is a cost, so the bars are kept beside the cells, and take no memory if there are none.
+// A barred cell holds the largest Int, only so that the solver seldom has to look up its bar.
+pub type Table {
+  pub readonly row_count: Size,
+  pub readonly column_count: Size,
+  pub readonly has_bars: Bool = false,
+  cells: List<Int>,
+  bars: BitSet,
+}
+  claim every index: Int {
+    if @bars.has(index) { index < @cells.size }
+  }
 
 // Calls `cost` once for each supply's position with each demand's.
 pub fn Costs.new<E>(
@@ -52,26 +59,43 @@ pub fn Costs.between(self, from: Size, to: Size) -> Int? {
   @table.at(if @has_supply_rows() { from * @demand_count + to } else { to * @supply_count + from })
 }
 
+// Where a row starts in its table. The search keeps these, to save working each out many times.
+pub type Row { start: Size }
+
+pub fn Table.row(self, number: Size) -> Row { Row { start: number * @column_count } }
+
+// A cell is only a cost if it isn't barred.
+pub fn Table.cells_in(self, row: Row) -> [Int] { @cells[row.start..row.start + @column_count] }
+
+// The solver spends nearly all its time in loops that call this. Testing `has_bars` first lets the
+// compiler give a table with no bars loops that look for none.
+pub fn Table.is_barred(self, row: Row, column: Size) -> Bool {
+  @has_bars and @bars.has(row.start + column)
+}
+
+pub fn Table.has_same_bars(self, row: Row, other: Row) -> Bool {
+  for column in 0..@column_count {
+    if @is_barred(row, column) != @is_barred(other, column) { return false }
+  }
+
+  true
+}
+
 fn Table.at(self, index: Size) -> Int? {
   require index < @cells.size
 
   if @bars.has(index) { none } else { @cells[index] }
 }
 
-// Compares two runs of cells, which start at `first` and at `second`.
-pub fn Table.has_same_bars(self, first: Size, second: Size, count: Size) -> Bool {
-  for i in 0..count {
-    if @bars.has(first + i) != @bars.has(second + i) { return false }
-  }
-
-  true
-}
-
 fn Table.push(edit self, cost: Int?) {
   claim @cells.size == old @cells.size + 1 and @at(old @cells.size) == cost
   claim every index in 0..old @cells.size { @at(index) == (old self).at(index) }
 
-  if cost is none { @bars.add(@cells.size) }
+  if cost is none {
+    @bars.add(@cells.size)
+    @has_bars = true
+  }
+
   @cells.push(cost else Int.max_value())
 }
 
@@ -84,7 +108,7 @@ fn tabulate<E>(rows: Size, columns: Size, cell: fn(Size, Size) -> Int? fails E) 
     }
   }
 
-  var table = Table { cells: [], bars: BitSet.new() }
+  var table = Table { row_count: rows, column_count: columns, cells: [], bars: BitSet.new() }
   table.cells.reserve(rows * columns)
   for row in 0..rows {
     invariant table.cells.size == row * columns

@@ -13,7 +13,7 @@ type Shortcut { source: Size, sink: Size, cost: Int }
 // remembers enough to skip most of each row: no offer can be below the row's floor unless that
 // source's price has fallen since the row was last read.
 type Search {
-  starts: List<Size>,  // Where each row starts in the table.
+  rows: List<Row>,     // Each sink's row in the table.
   block_size: Size,    // In rows.
   totals: List<i128>,  // The sum of each source's costs.
   floors: List<i128>,  // When each row was last read, no open offer was lower than this.
@@ -25,15 +25,15 @@ type Search {
 // Listing the sources that fell takes about as long as reading a row, so a short search doesn't.
 const short_search_rows = 8
 
-fn Search.new(source_count: Size, rows: [Size], costs: [Int]) -> Search {
-  starts = rows.map(row => Size(row * source_count))
+fn Search.new(take rows: List<Row>, table: Table) -> Search {
+  source_count = table.column_count
   var totals = List.filled(source_count, i128(0))
-  for start in starts {
-    for source, cost in costs[start..start + source_count] { totals[source] += cost }
+  for row in rows {
+    for source, cost in table.cells_in(row) { totals[source] += cost }
   }
 
   Search {
-    starts,
+    rows,
     block_size: (rows.size * source_count).isqrt().ceil_div(max(source_count, 1)),
     totals,
     floors: List.filled(rows.size, i128.min_value()),
@@ -43,39 +43,37 @@ fn Search.new(source_count: Size, rows: [Size], costs: [Int]) -> Search {
 
 // Reads a block of rows, and returns the best shortcut in it, or else the first one after it. If
 // there's none at all, the prices show that the tree is optimal.
-fn Search.next(edit self, tree: Tree, costs: [Int], is_barred: fn(Int) -> Bool) -> Shortcut? {
-  prices = tree.prices[..tree.root]
-  var best_row: Size = 0, best_saving: i128 = 0, fallen: List<Size>? = none
-  for searched in 0..@starts.size {
+fn Search.next(edit self, tree: Tree, table: Table) -> Shortcut? {
+  prices = tree.prices[..table.column_count]
+  var best: Size = 0, best_saving: i128 = 0, fallen: List<Size>? = none
+  for searched in 0..@rows.size {
     if best_saving > 0 and searched >= @block_size { break }
     if searched == @block_size + short_search_rows { fallen = @few_fallen() }
 
-    start = @starts[@cursor]
-    row = costs[start..start + prices.size]
+    row = @rows[@cursor]
+    cells = table.cells_in(row)
     sink_price = tree.price(tree.sink(@cursor))
     var to_beat = sink_price - best_saving
     if fallen is some(sources) and to_beat <= @floors[@cursor] {
       for source in sources {
-        offer = prices[source] + row[source]
-        if offer < to_beat and not is_barred(start + source) { to_beat = offer }
+        offer = prices[source] + cells[source]
+        if offer < to_beat and not table.is_barred(row, source) { to_beat = offer }
       }
     } else {
-      for source, cost in row {
+      for source, cost in cells {
         offer = prices[source] + cost
-        if offer < to_beat and not is_barred(start + source) { to_beat = offer }
+        if offer < to_beat and not table.is_barred(row, source) { to_beat = offer }
       }
     }
 
-    if sink_price - to_beat > best_saving {
-      (best_row, best_saving) = (@cursor, sink_price - to_beat)
-    }
+    if sink_price - to_beat > best_saving { (best, best_saving) = (@cursor, sink_price - to_beat) }
 
     @floors[@cursor] = to_beat
     @rows_read += 1
-    @cursor = if @cursor + 1 < @starts.size { @cursor + 1 } else { 0 }
+    @cursor = if @cursor + 1 < @rows.size { @cursor + 1 } else { 0 }
   }
 
-  if best_saving > 0 { @choose(tree, best_row, best_saving, costs, is_barred) } else { none }
+  if best_saving > 0 { @choose(tree, table, best, best_saving) } else { none }
 }
 
 fn Search.note_falls(edit self, sources: [Size]) {
@@ -87,7 +85,7 @@ fn Search.note_falls(edit self, sources: [Size]) {
 fn Search.few_fallen(self) -> List<Size>? {
   var fallen = List<Size>()
   for source, time in @fell_at {
-    if time > @rows_read - @starts.size { fallen.push(source) }
+    if time > @rows_read - @rows.size { fallen.push(source) }
   }
 
   if fallen.size < @fell_at.size / 2 { fallen } else { none }
@@ -99,24 +97,19 @@ fn Search.few_fallen(self) -> List<Size>? {
 // So this first passes over sources that are far too small for the sink, which would take a pivot
 // each. Then it takes the nearest to the root, which keeps the chains short. Of those it takes the
 // dearest overall, which other sinks are the least likely to want.
-fn Search.choose(
-  self,
-  tree: Tree,
-  row: Size,
-  saving: i128,
-  costs: [Int],
-  is_barred: fn(Int) -> Bool,
-) -> Shortcut {
-  (sink, start) = (tree.sink(row), @starts[row])
+fn Search.choose(self, tree: Tree, table: Table, position: Size, saving: i128) -> Shortcut {
+  (sink, row) = (tree.sink(position), @rows[position])
   offer = tree.price(sink) - saving
   var tied = List<Size>()
-  for source, cost in costs[start..start + tree.root] {
-    if tree.prices[source] + cost == offer and not is_barred(start + source) { tied.push(source) }
+  for source, cost in table.cells_in(row) {
+    if tree.prices[source] + cost == offer and not table.is_barred(row, source) {
+      tied.push(source)
+    }
   }
 
   enough = tree.nodes[sink].flow / 4
   source = tied.min_by(
     each => (-min(tree.nodes[each].flow, enough), tree.depths[each], -@totals[each])
   ) else panic("some source made the offer")
-  Shortcut { source, sink, cost: costs[start + source] }
+  Shortcut { source, sink, cost: table.cells_in(row)[source] }
 }

@@ -8,7 +8,7 @@
 
 part search
 
-import ./costs { Costs, Table }
+import ./costs { Costs, Row, Table }
 import ./tickets { Count }
 import ./transport { Transfer }
 import ./twins
@@ -55,18 +55,13 @@ pub fn cheapest(supplies: [Count], demands: [Count], costs: Costs) -> Solution {
   }
 }
 
-// Each sink of the tree stands for a group of demands that are interchangeable.
-fn solve(supplies: [Count], demands: [Count], costs: Table) -> Solution {
-  groups = twins.group(supplies.size, demands.size, costs)
-  var tree = Tree.new(supplies, groups.map(group => group.sinks.sum(at => demands[at])), costs)
-  search = Search.new(supplies.size, groups.map(group => group.row), costs.cells)
-
-  // Nearly all the time is spent here, so a problem with no bars gets a loop that looks for none.
-  if costs.bars.is_empty() {
-    tree.improve(search, costs.cells, _ => false)
-  } else {
-    tree.improve(search, costs.cells, cell => costs.bars.has(cell))
-  }
+// The table has a column for each supply and a row for each demand. Each sink of the tree stands
+// for a group of demands that are interchangeable.
+fn solve(supplies: [Count], demands: [Count], table: Table) -> Solution {
+  groups = twins.group(table)
+  var tree = Tree.new(supplies, groups.map(group => group.sinks.sum(at => demands[at])), table)
+  var search = Search.new(groups.map(group => table.row(group.row)), table)
+  while search.next(tree, table) is some(shortcut) { search.note_falls(tree.pivot(shortcut)) }
 
   var demand_prices = List.filled(demands.size, i128(0))
   for position, group in groups {
@@ -91,13 +86,13 @@ fn Solution.reversed(self) -> Solution {
 // Returns more than any real way from a source to a sink can cost, so the cheapest solution sends
 // through the root only what has no such way. Without bars, one arc leads straight there. With
 // them, the way may have to reroute every source, by adding one arc and dropping another.
-fn ruinous_cost(sources: Size, costs: Table) -> i128 {
-  if costs.bars.is_empty() { cost_limit } else { 2 * sources * cost_limit }
+fn ruinous_cost(table: Table) -> i128 {
+  if table.has_bars { 2 * table.column_count * cost_limit } else { cost_limit }
 }
 
-fn Tree.new(supplies: [Count], demands: [Count], costs: Table) -> Tree {
+fn Tree.new(supplies: [Count], demands: [Count], table: Table) -> Tree {
   root = supplies.size
-  root_cost = ruinous_cost(supplies.size, costs)
+  root_cost = ruinous_cost(table)
   var nodes = supplies.map(flow => Node { parent: root, cost: 0, flow })
   nodes.push(Node { parent: root, cost: 0, flow: 0 })
   for flow in demands { nodes.push(Node { parent: root, cost: root_cost, flow }) }
@@ -120,12 +115,6 @@ fn Tree.price(self, node: Size) -> i128 {
 
 fn Tree.depth(self, node: Size) -> Size {
   if @is_sink(node) { @depths[@nodes[node].parent] + 1 } else { @depths[node] }
-}
-
-fn Tree.improve(edit self, take search: Search, costs: [Int], is_barred: fn(Int) -> Bool) {
-  while search.next(self, costs, is_barred) is some(shortcut) {
-    search.note_falls(@pivot(shortcut))
-  }
 }
 
 // The shortcut closes a cycle with the tree. This sends all that it can around the cycle, and puts

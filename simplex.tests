@@ -1,19 +1,19 @@
 import random
 import ./tickets { max_count }
 
-// `costs` has a row for each supply.
-fn transfers_for(supplies: [Count], demands: [Count], costs: [Int?]) -> List<Transfer> {
-  table = Costs.new(supplies.size, demands.size, (from, to) => costs[from * demands.size + to])
-  cheapest(supplies, demands, table).transfers.sorted_by(transfer => (transfer.from, transfer.to))
+// `cells` has a row for each supply.
+fn transfers_for(supplies: [Count], demands: [Count], cells: [Int?]) -> List<Transfer> {
+  costs = Costs.new(supplies.size, demands.size, (from, to) => cells[from * demands.size + to])
+  cheapest(supplies, demands, costs).transfers.sorted_by(transfer => (transfer.from, transfer.to))
 }
 
 // Checks that the transfers meet the supplies and demands, and that nothing cheaper does. They're
 // the cheapest exactly when no cycle of rerouting has a negative cost, which Floyd-Warshall finds.
-fn expect_cheapest(supplies: [Count], demands: [Count], costs: [Int?]) {
-  transfers = transfers_for(supplies, demands, costs)
+fn expect_cheapest(supplies: [Count], demands: [Count], cells: [Int?]) {
+  transfers = transfers_for(supplies, demands, cells)
   var unsent = copy supplies, unmet = copy demands
   for transfer in transfers {
-    expect costs[transfer.from * demands.size + transfer.to] is not none
+    expect cells[transfer.from * demands.size + transfer.to] is not none
     unsent[transfer.from] -= transfer.amount
     unmet[transfer.to] -= transfer.amount
   }
@@ -22,7 +22,7 @@ fn expect_cheapest(supplies: [Count], demands: [Count], costs: [Int?]) {
 
   size = supplies.size + demands.size
   var paths = List.filled(size, List.filled(size, max_count / 4))
-  for at, cost in costs {
+  for at, cost in cells {
     if cost is some(open) {
       paths[at / demands.size][supplies.size + at % demands.size] = open
     }
@@ -64,8 +64,8 @@ test "no rerouting is cheaper" {
   (rows, columns) = (rng.between(1, 12), rng.between(1, 12))
   total = max(rows, columns) + each(0, 3, 200)
   spread = each(0, 2, 1000)
-  costs = List.filled_by(rows * columns, _ => some(rng.between(-spread, spread)))
-  expect_cheapest(parts(total, rows, edit rng), parts(total, columns, edit rng), costs)
+  cells = List.filled_by(rows * columns, _ => some(rng.between(-spread, spread)))
+  expect_cheapest(parts(total, rows, edit rng), parts(total, columns, edit rng), cells)
 }
 
 // The supplies and the demands are each of three kinds, and only the kinds decide the cost.
@@ -74,12 +74,12 @@ test "no rerouting is cheaper among twins" {
   (rows, columns) = (rng.between(1, 20), rng.between(1, 20))
   kinds = List.filled_by(rows + columns, _ => rng.below(3))
   by_kind = List.filled_by(9, _ => some(rng.below(4)))
-  costs = List.filled_by(
+  cells = List.filled_by(
     rows * columns,
     at => by_kind[3 * kinds[at / columns] + kinds[rows + at % columns]],
   )
   total = max(rows, columns) + each(0, 100)
-  expect_cheapest(parts(total, rows, edit rng), parts(total, columns, edit rng), costs)
+  expect_cheapest(parts(total, rows, edit rng), parts(total, columns, edit rng), cells)
 }
 
 // Close costs leave the last savings as small as they can be.
@@ -88,32 +88,32 @@ test "no rerouting is cheaper among many options" {
   (rows, columns) = (rng.between(13, 40), rng.between(13, 40))
   total = max(rows, columns) + each(0, 500)
   spread = each(3, 30)
-  costs = List.filled_by(rows * columns, _ => some(rng.between(-spread, spread)))
-  expect_cheapest(parts(total, rows, edit rng), parts(total, columns, edit rng), costs)
+  cells = List.filled_by(rows * columns, _ => some(rng.between(-spread, spread)))
+  expect_cheapest(parts(total, rows, edit rng), parts(total, columns, edit rng), cells)
 }
 
 test "the largest amounts and costs don't overflow" (seed: Int) {
   var rng = random.new(seed)
   extremes = [Int.min_value(), -1, 0, Int.max_value() - 1, Int.max_value()]
-  costs = List.filled_by(20, _ => some(extremes[rng.below(5)]))
+  cells = List.filled_by(20, _ => some(extremes[rng.below(5)]))
   supplies = parts(16, 4, edit rng).map(part => Count(part * (max_count / 16)))
   demands = parts(16, 5, edit rng).map(part => Count(part * (max_count / 16)))
-  expect_cheapest(supplies, demands, costs)
+  expect_cheapest(supplies, demands, cells)
 }
 
 // Solves a random problem that has many ties and maybe bars, and checks the tree after each pivot.
 fn after_each_pivot(seed: Int, size: Size, check: fn(Tree)) {
   var rng = random.new(seed)
   barred_in_four = each(0, 1, 3)
-  costs = Costs.new(size, size, (_, _) => if rng.below(4) < barred_in_four {
+  table = Costs.new(size, size, (_, _) => if rng.below(4) < barred_in_four {
     none
   } else {
     rng.below(4)
   }).table
 
-  var tree = Tree.new(parts(size + 2, size, edit rng), parts(size + 2, size, edit rng), costs)
-  var search = Search.new(size, List.filled_by(size, row => row), costs.cells)
-  while search.next(tree, costs.cells, cell => costs.bars.has(cell)) is some(shortcut) {
+  var tree = Tree.new(parts(size + 2, size, edit rng), parts(size + 2, size, edit rng), table)
+  var search = Search.new(List.filled_by(size, row => table.row(row)), table)
+  while search.next(tree, table) is some(shortcut) {
     search.note_falls(tree.pivot(shortcut))
     check(tree)
   }
@@ -140,17 +140,17 @@ test "a search finds the same shortcut as one that skips nothing" {
   (size, reach, penalty) = (rng.between(20, 60), rng.between(1, 9), each(some(1000), none))
   var places = List.filled_by(size, i => i)
   rng.shuffle(edit places)
-  costs = Costs.new(size, size, (from, to) => {
+  table = Costs.new(size, size, (from, to) => {
     if from <= places[to] <= from + reach { rng.below(3) } else { penalty }
   }).table
 
   total = size + each(0, 5)
-  var tree = Tree.new(parts(total, size, edit rng), parts(total, size, edit rng), costs)
-  var search = Search.new(size, List.filled_by(size, row => row), costs.cells)
+  var tree = Tree.new(parts(total, size, edit rng), parts(total, size, edit rng), table)
+  var search = Search.new(List.filled_by(size, row => table.row(row)), table)
   loop {
     var forgetful = Search { ..search, floors: List.filled(size, i128.min_value()) }
-    found = search.next(tree, costs.cells, cell => costs.bars.has(cell))
-    expect found == forgetful.next(tree, costs.cells, cell => costs.bars.has(cell))
+    found = search.next(tree, table)
+    expect found == forgetful.next(tree, table)
     shortcut = found else break
     search.note_falls(tree.pivot(shortcut))
   }
@@ -162,7 +162,7 @@ test "no rerouting around the bars is cheaper" {
   (rows, columns) = (rng.between(1, 15), rng.between(1, 15))
   choices = each([-1, 0, 1], [Int.min_value(), 0, Int.max_value()])
   open_in_four = each(0..=3)
-  var costs = List.filled_by(rows * columns, _ => {
+  var cells = List.filled_by(rows * columns, _ => {
     if rng.below(4) < open_in_four { some(choices[rng.below(3)]) } else { none }
   })
 
@@ -173,23 +173,23 @@ test "no rerouting around the bars is cheaper" {
     to = if pair < columns { pair } else { rng.below(columns) }
     supplies[from] += unit
     demands[to] += unit
-    costs[from * columns + to] = choices[rng.below(3)]
+    cells[from * columns + to] = choices[rng.below(3)]
   }
 
-  expect_cheapest(supplies, demands, costs)
+  expect_cheapest(supplies, demands, cells)
 }
 
 // The last supply can only go straight across, which pushes each of the others off its cheap route.
 test "no chain of savings outweighs a bar" {
   count = each(1, 2, 3, 40)
-  costs = List.filled_by(count * count, at => match at % count - at / count {
+  cells = List.filled_by(count * count, at => match at % count - at / count {
     0 => some(Int.max_value())
     1 => some(Int.min_value())
     else => none
   })
 
   ones = List.filled(count, Count(1))
-  expect transfers_for(ones, ones, costs)
+  expect transfers_for(ones, ones, cells)
     == List.filled_by(count, i => Transfer { from: i, to: i, amount: 1 })
 }
 

@@ -14,11 +14,11 @@ pub data Group { row: Size, sinks: List<Size> }
 const most_unevenness = 8
 
 // Puts each sink in one group, with nothing but its twins.
-pub fn group(source_count: Size, sink_count: Size, costs: Table) -> List<Group> {
-  kinds = kinds_of(source_count, sink_count, costs)
+pub fn group(table: Table) -> List<Group> {
+  kinds = kinds_of(table)
   var groups = List<Group>(), rng = random.new(0)
   for kind in kinds {
-    for sinks in kind.chunks(most_unevenness * sink_count / kinds.size) {
+    for sinks in kind.chunks(most_unevenness * table.row_count / kinds.size) {
       groups.push(Group { row: sinks[rng.below(sinks.size)], sinks })
     }
   }
@@ -31,12 +31,12 @@ pub fn group(source_count: Size, sink_count: Size, costs: Table) -> List<Group> 
 
 // Lists together the sinks that have the same costs and bars. If a row differs from an earlier one
 // in its bars alone, which takes a real cost of the largest Int, it's left by itself.
-fn kinds_of(source_count: Size, sink_count: Size, costs: Table) -> List<List<Size>> {
+fn kinds_of(table: Table) -> List<List<Size>> {
   var kinds = List<List<Size>>(), kind_with = Map<[Int], Size>()
-  for sink in 0..sink_count {
-    start = sink * source_count
-    at = kind_with.get_or_insert(costs.cells[start..start + source_count], kinds.size)
-    if at < kinds.size and costs.has_same_bars(kinds[at][0] * source_count, start, source_count) {
+  for sink in 0..table.row_count {
+    row = table.row(sink)
+    at = kind_with.get_or_insert(table.cells_in(row), kinds.size)
+    if at < kinds.size and table.has_same_bars(row, table.row(kinds[at][0])) {
       kinds[at].push(sink)
     } else {
       kinds.push([sink])

@@ -3,7 +3,7 @@ import ./costs { Costs }
 // Each sink has a cost from each of two sources.
 fn sinks_in_groups(rows: [(Int?, Int?)]) -> List<List<Size>> {
   costs = Costs.new(2, rows.size, (from, to) => if from == 0 { rows[to].0 } else { rows[to].1 })
-  groups = group(2, rows.size, costs.table)
+  groups = group(costs.table)
   expect groups.all(each => each.sinks.has(each.row))
   groups.map(each => each.sinks).sorted()
 }
