@@ -40,7 +40,7 @@ pub fn Costs.new<E>(
       }
   }
 
-  table = if supply_count > demand_count {
+  table = if supplies_are_rows(supply_count, demand_count) {
     tabulate(supply_count, demand_count, (from, to) => cost(from, to))
   } else {
     tabulate(demand_count, supply_count, (to, from) => cost(from, to))
@@ -49,7 +49,11 @@ pub fn Costs.new<E>(
   Costs { supply_count, demand_count, table }
 }
 
-pub fn Costs.has_supply_rows(self) -> Bool { @supply_count > @demand_count }
+pub fn supplies_are_rows(supply_count: Size, demand_count: Size) -> Bool {
+  supply_count > demand_count
+}
+
+pub fn Costs.has_supply_rows(self) -> Bool { supplies_are_rows(@supply_count, @demand_count) }
 
 pub fn Costs.between(self, from: Size, to: Size) -> Int? {
   require from < @supply_count, to < @demand_count

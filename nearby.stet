@@ -1,8 +1,8 @@
 // Carries probability over the shortest total distance.
 
-import random
 import ./costs { Costs }
 import ./shortest { rise }
+import ./shuffled
 import ./simplex { Solution }
 import ./transport { Share, Transfer, are_ordered, can_move, is_downhill, received, sent, settles }
 import ./traps { Trap }
@@ -108,10 +108,6 @@ fn solve(shares: [Share], shrunk: [Size], grown: [Size], costs: Costs) -> Neares
 }
 
 // Returns the options that shrank and the ones that grew, in an order that suits the solver.
-//
-// It searches the longer list over and over, for options that it could serve more cheaply. Callers
-// often list options by position, which would put those side by side, and each search would read
-// nearly all the rest to reach them. So that list is shuffled, in the same way every time.
 fn sides(shares: [Share]) -> (List<Size>, List<Size>) {
   claim lists_once(result.0, shares, share => share.after < share.before)
   claim lists_once(result.1, shares, share => share.after > share.before)
@@ -122,8 +118,7 @@ fn sides(shares: [Share]) -> (List<Size>, List<Size>) {
     if share.after > share.before { grown.push(option) }
   }
 
-  var rng = random.new(0)
-  if shrunk.size > grown.size { rng.shuffle(edit shrunk) } else { rng.shuffle(edit grown) }
+  shuffled.rows(edit shrunk, edit grown)
   (shrunk, grown)
 }
 

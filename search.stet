@@ -7,7 +7,8 @@ part of simplex
 
 type Shortcut { source: Size, sink: Size, cost: Int }
 
-// The table of costs has a row for each sink, and the search reads the rows round and round.
+// The search reads one row of the table for each sink, and goes round and round those rows. It
+// needs them in a shuffled order, which shuffled.stet sees to.
 //
 // Where each shortcut only opens up the next, it goes all the way round to find every one. So it
 // remembers enough to skip most of each row: no offer can be below the row's floor unless that

@@ -9,6 +9,7 @@
 part search
 
 import ./costs { Costs, Row, Table }
+import ./shuffled
 import ./tickets { Count }
 import ./transport { Transfer }
 import ./twins
@@ -55,21 +56,21 @@ pub fn cheapest(supplies: [Count], demands: [Count], costs: Costs) -> Solution {
   }
 }
 
-// The table has a column for each supply and a row for each demand. Each sink of the tree stands
-// for a group of demands that are interchangeable.
+// The table has a column for each supply and a row for each demand. Each supply is a source of the
+// tree, and each sink stands for one or more demands that are interchangeable.
 fn solve(supplies: [Count], demands: [Count], table: Table) -> Solution {
-  groups = twins.group(table)
-  var tree = Tree.new(supplies, groups.map(group => group.sinks.sum(at => demands[at])), table)
-  var search = Search.new(groups.map(group => table.row(group.row)), table)
+  sinks = shuffled.sinks(table)
+  var tree = Tree.new(supplies, sinks.map(sink => sink.demands.sum(at => demands[at])), table)
+  var search = Search.new(sinks.map(sink => table.row(sink.representative)), table)
   while search.next(tree, table) is some(shortcut) { search.note_falls(tree.pivot(shortcut)) }
 
   var demand_prices = List.filled(demands.size, i128(0))
-  for position, group in groups {
-    for at in group.sinks { demand_prices[at] = tree.price(tree.sink(position)) }
+  for position, sink in sinks {
+    for at in sink.demands { demand_prices[at] = tree.price(tree.sink(position)) }
   }
 
   Solution {
-    transfers: twins.share_out(tree.transfers(), groups, demands),
+    transfers: twins.share_out(tree.transfers(), sinks, demands),
     supply_prices: List.filled_by(supplies.size, source => tree.price(source)),
     demand_prices,
   }
@@ -90,12 +91,12 @@ fn ruinous_cost(table: Table) -> i128 {
   if table.has_bars { 2 * table.column_count * cost_limit } else { cost_limit }
 }
 
-fn Tree.new(supplies: [Count], demands: [Count], table: Table) -> Tree {
+fn Tree.new(supplies: [Count], sink_amounts: [Count], table: Table) -> Tree {
   root = supplies.size
   root_cost = ruinous_cost(table)
   var nodes = supplies.map(flow => Node { parent: root, cost: 0, flow })
   nodes.push(Node { parent: root, cost: 0, flow: 0 })
-  for flow in demands { nodes.push(Node { parent: root, cost: root_cost, flow }) }
+  for flow in sink_amounts { nodes.push(Node { parent: root, cost: root_cost, flow }) }
 
   Tree {
     root,
