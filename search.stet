@@ -35,11 +35,18 @@ fn Search.new(take rows: List<Row>, table: Table) -> Search {
 
   Search {
     rows,
-    block_size: (rows.size * source_count).isqrt().ceil_div(max(source_count, 1)),
+    block_size: rows_in_block(rows.size, source_count),
     totals,
     floors: List.filled(rows.size, i128.min_value()),
     fell_at: List.filled(source_count, 0),
   }
+}
+
+// A large block makes every pivot wait for much of the table to be read. A small one settles for
+// poor shortcuts, and so takes more pivots. The usual compromise in the network simplex method is
+// the square root of the number of cells, which this rounds up to whole rows.
+fn rows_in_block(row_count: Size, source_count: Size) -> Size {
+  (row_count * source_count).isqrt().ceil_div(max(source_count, 1))
 }
 
 // Reads a block of rows, and returns the best shortcut in it, or else the first one after it. If
@@ -108,6 +115,9 @@ fn Search.choose(self, tree: Tree, table: Table, position: Size, saving: i128) -
     }
   }
 
+  // Sources count as equally large once four of them would do. Asking for the whole flow would let
+  // slight differences among similar weights outrank the other two tests. The number four is a rule
+  // of thumb, but changing it changes which plan wins a tie.
   enough = tree.nodes[sink].flow / 4
   source = tied.min_by(
     each => (-min(tree.nodes[each].flow, enough), tree.depths[each], -@totals[each])
