@@ -2,9 +2,9 @@
 
 import random
 import redraw { Fraction, Plan, Weights }
+import ./support/checks { within_limit }
 
 data OutOfBounds { what: Text, count: Int }
-data TooSlow { what: Text, took: Duration }
 
 const member_count = 1_000_000
 const option_count = 1000
@@ -18,11 +18,6 @@ fn expect_rounded(what: Str, count: Int, mean: Fraction) {
   if off.magnitude.compare(mean.denominator) >= 0 { fail OutOfBounds { what, count } }
 }
 
-fn expect_quick(what: Str, start: MonotonicTime) {
-  took = Clock.monotonic() - start
-  if took >= 10s { fail TooSlow { what, took } }
-}
-
 fn head_counts(assignments: [Int]) -> List<Int> {
   var counts = List.filled(option_count, 0)
   for option in assignments { counts[option] += 1 }
@@ -34,9 +29,10 @@ fn head_counts(assignments: [Int]) -> List<Int> {
 }
 
 fn check_first_draw(weights: Weights<Int>, edit rng: random.Rng) -> List<Int> {
-  start = Clock.monotonic()
-  members = weights.draw_balanced(member_count, () => rng.next())
-  expect_quick("the first draw", start)
+  members = within_limit("the first draw", 10s, () => {
+    weights.draw_balanced(member_count, () => rng.next())
+  })
+
   for option, count in head_counts(members) {
     share = Fraction(weights.weight(option), weights.total)
     expect_rounded("option {option} at first", count, share.times(member_count))
@@ -46,9 +42,7 @@ fn check_first_draw(weights: Weights<Int>, edit rng: random.Rng) -> List<Int> {
 }
 
 fn check_redraw(plan: Plan<Int>, members: [Int], edit rng: random.Rng) {
-  start = Clock.monotonic()
-  result = plan.redraw_balanced(members, () => rng.next())
-  expect_quick("a redraw", start)
+  result = within_limit("a redraw", 10s, () => plan.redraw_balanced(members, () => rng.next()))
   expect_rounded("the moves", result.moves.size, plan.expected_moves(members))
 
   var taken = Map<(Int, Int), Int>()

@@ -3,9 +3,7 @@
 import big
 import random
 import redraw { Fraction, NoWayOut, Plan, Weights }
-
-data Mismatch { what: Text }
-data TooSlow { took: Duration }
+import ./support/checks { Mismatch, within_limit }
 
 fn random_weights(first: Int, count: Size, edit rng: random.Rng) -> Weights<Int> {
   most = Int.max_value() / count
@@ -66,11 +64,7 @@ fn by_last_digit(i: Int, j: Int) -> Int? {
 }
 
 fn check_mostly_barred() {
-  start = Clock.monotonic()
-  plan = replace_a_thousand(by_last_digit)
-  took = Clock.monotonic() - start
-  if took >= 10s { fail TooSlow { took } }
-
+  plan = within_limit("a mostly barred plan", 10s, () => replace_a_thousand(by_last_digit))
   wanted = List.filled_by(1000, i => (i, if i % 10 == 9 { i - 9 } else { i + 1 }, Fraction(1, 1)))
   if plan.routes().map(route => (route.from, route.to - 1000, route.chance)) != wanted {
     fail Mismatch { what: "routes between last digits" }
@@ -109,10 +103,8 @@ fn check_expected_moves() {
   count = 1_000_000
   before = Weights<Int>.new(List.filled_by(count, i => (i, i + 1)))
   plan = Plan(before, Weights<Int>.new(List.filled_by(count, i => (i, count - i))))
-  start = Clock.monotonic()
-  expected = plan.expected_moves(List.filled_by(count, i => i))
-  took = Clock.monotonic() - start
-  if took >= 20s { fail TooSlow { took } }
+  members = List.filled_by(count, i => i)
+  expected = within_limit("expected moves", 20s, () => plan.expected_moves(members))
 
   // A float shows only the first digits, so the sum is also worked out modulo a large prime.
   prime: i128 = (1 << 61) - 1

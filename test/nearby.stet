@@ -2,17 +2,7 @@
 
 import random
 import redraw { Fraction, Plan, Weights }
-
-data Mismatch { what: Text }
-data TooSlow { what: Text, took: Duration }
-
-fn within_limit<E>(what: Str, limit: Duration, job: fn() -> Plan<Int> fails E) -> Plan<Int> {
-  start = Clock.monotonic()
-  plan = job()
-  took = Clock.monotonic() - start
-  if took >= limit { fail TooSlow { what, took } }
-  plan
-}
+import ./support/checks { Mismatch, within_limit }
 
 type Listing = ascending | descending | shuffled
 

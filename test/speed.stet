@@ -3,29 +3,13 @@
 
 import random
 import redraw { Plan, Weights }
-
-data TooSlow { what: Text, took: Duration, baseline: Duration }
-
-// A busy machine can slow down any one run, so a job is only too slow if it is on every try.
-fn expect_as_quick<E>(
-  what: Str,
-  job: fn() -> Duration fails E,
-  baseline_job: fn() -> Duration fails E,
-) {
-  for tries in 1..=3 {
-    (took, baseline) = (job(), baseline_job())
-    if took <= baseline * 5 { return }
-    if tries == 3 { fail TooSlow { what, took, baseline } }
-  }
-}
+import ./support/checks { expect_as_quick, timed }
 
 // The options are points on a line, and they all close in favor of one at each end.
 fn time_merging(points: [Int]) -> Duration {
   before = Weights<Int>.new(points.map(point => (point, 1)))
   after = Weights<Int>.new([(-1, 1), (points.size, 3)])
-  start = Clock.monotonic()
-  plan = Plan.nearby(before, after, (from, to) => (from - to).abs())
-  took = Clock.monotonic() - start
+  (plan, took) = timed(() => Plan.nearby(before, after, (from, to) => (from - to).abs()))
   if plan.routes().any(route => (route.to == -1) != (route.from < points.size / 4)) {
     panic("the nearest quarter goes to the lighter end")
   }
@@ -64,9 +48,8 @@ fn Change.time(self, points: [Int]) -> Duration {
   few = Weights<Int>.new(@hubs)
   many = Weights<Int>.new(points.map(point => (point, 1)))
   (before, after) = if @hubs_close { (few, many) } else { (many, few) }
-  start = Clock.monotonic()
-  plan = Plan.nearby(before, after, (from, to) => (from - to).abs().pow(@power))
-  took = Clock.monotonic() - start
+  (plan, took) =
+    timed(() => Plan.nearby(before, after, (from, to) => (from - to).abs().pow(@power)))
   if plan.routes().size < points.size { panic("every point has a route") }
   took
 }
@@ -93,9 +76,8 @@ fn check_listings(edit rng: random.Rng) {
 fn time_replacing(olds: [Int], news: [Int], distance: fn(Int, Int) -> Int?) -> Duration {
   before = Weights<Int>.new(olds.map(i => (i, 1)))
   after = Weights<Int>.new(news.map(j => (olds.size + j, 1)))
-  start = Clock.monotonic()
-  plan = Plan.nearby_with_bars(before, after, (from, to) => distance(from, to - olds.size))
-  took = Clock.monotonic() - start
+  (plan, took) =
+    timed(() => Plan.nearby_with_bars(before, after, (from, to) => distance(from, to - olds.size)))
   if plan.turnover().to_float() != 1.0 { panic("everybody moves") }
   took
 }
@@ -195,9 +177,9 @@ fn two_plans(options: Size, edit rng: random.Rng) -> List<Plan<Int>> {
 type Call = redraw | redraw_balanced | turnover | expected_moves
 
 // Makes the call for one member at a time, as a caller might when each of them next logs in.
-fn Call.time(self, plans: [Plan<Int>]) -> Duration {
+// Returns the moves in all.
+fn Call.repeat(self, plans: [Plan<Int>]) -> F64 {
   var rng = random.new(1), moves = 0.0
-  start = Clock.monotonic()
   for _ in 0..5000 {
     plan = plans[rng.below(2)]
     members = [rng.below(100)]
@@ -209,7 +191,11 @@ fn Call.time(self, plans: [Plan<Int>]) -> Duration {
     }
   }
 
-  took = Clock.monotonic() - start
+  moves
+}
+
+fn Call.time(self, plans: [Plan<Int>]) -> Duration {
+  (moves, took) = timed(() => @repeat(plans))
   if moves == 0.0 { panic("somebody moves") }
   took
 }
@@ -263,14 +249,15 @@ fn numbered(weights: [Int]) -> Weights<Int> {
 fn Shape.time(self, options: Size, edit rng: random.Rng) -> Duration {
   plan = @plan(options, edit rng)
   members = List.filled_by(options, i => i)
-  start = Clock.monotonic()
-  for _ in 0..60_000 / options {
-    if plan.redraw_balanced(members, () => rng.next()).assignments.size != options {
-      panic("every member gets an option")
+  time_of(() => {
+    for _ in 0..60_000 / options {
+      if plan.redraw_balanced(members, () => rng.next()).assignments.size != options {
+        return false
+      }
     }
-  }
 
-  Clock.monotonic() - start
+    true
+  })
 }
 
 // A balanced redraw's work should grow with its routes, and not with their square.
@@ -283,9 +270,9 @@ fn check_many_routes(edit rng: random.Rng) {
 }
 
 fn time_of<E>(check: fn() -> Bool fails E) -> Duration {
-  start = Clock.monotonic()
-  if not check() { panic("the timed check holds") }
-  Clock.monotonic() - start
+  (holds, took) = timed(check)
+  if not holds { panic("the timed check holds") }
+  took
 }
 
 // Whatever the chances of leaving are, adding them up should take no longer than listing them and
