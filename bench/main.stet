@@ -2,11 +2,7 @@
 
 import random
 import redraw { Plan, Weights }
-
-// Gives the options from `first` on random weights of up to 40 bits.
-fn random_weights(first: Int, count: Size, edit rng: random.Rng) -> Weights<Int> {
-  Weights<Int>.new(List.filled_by(count, i => (first + i, rng.between(1, 1 << 40))))
-}
+import ../test/support/inputs { random_weights }
 
 fn time_redraw(options: Size, members: Size, edit rng: random.Rng) {
   before = random_weights(0, options, edit rng)

@@ -3,15 +3,12 @@
 import random
 import redraw { Fraction, Plan, Weights }
 import ./support/checks { within_limit }
+import ./support/inputs { random_weights }
 
 data OutOfBounds { what: Text, count: Int }
 
 const member_count = 1_000_000
 const option_count = 1000
-
-fn random_weights(edit rng: random.Rng) -> Weights<Int> {
-  Weights<Int>.new(List.filled_by(option_count, i => (i, rng.between(1 << 39, 1 << 40))))
-}
 
 fn expect_rounded(what: Str, count: Int, mean: Fraction) {
   off = mean.denominator.to_integer().mul_int(count).sub(mean.numerator.to_integer())
@@ -69,7 +66,8 @@ fn check_redraw(plan: Plan<Int>, members: [Int], edit rng: random.Rng) {
 
 fn main() {
   var rng = random.new(1)
-  (before, after) = (random_weights(edit rng), random_weights(edit rng))
+  before = random_weights(0, option_count, edit rng, least: 1 << 39)
+  after = random_weights(0, option_count, edit rng, least: 1 << 39)
   members = check_first_draw(before, edit rng)
   check_redraw(Plan(before, after), members, edit rng)
   check_redraw(Plan.nearby(before, after, (_, _) => rng.below(10_000)), members, edit rng)

@@ -4,15 +4,16 @@ import big
 import random
 import redraw { Fraction, NoWayOut, Plan, Weights }
 import ./support/checks { Mismatch, within_limit }
+import ./support/inputs { random_weights }
 
-fn random_weights(first: Int, count: Size, edit rng: random.Rng) -> Weights<Int> {
-  most = Int.max_value() / count
-  Weights<Int>.new(List.filled_by(count, i => (first + i, rng.between(1, most))))
+// The weights are as large as they can be without their total overflowing.
+fn huge_weights(first: Int, count: Size, edit rng: random.Rng) -> Weights<Int> {
+  random_weights(first, count, edit rng, most: Int.max_value() / count)
 }
 
 fn check_many_members(edit rng: random.Rng) {
-  before = random_weights(0, 100_000, edit rng)
-  after = random_weights(10_000, 100_000, edit rng)
+  before = huge_weights(0, 100_000, edit rng)
+  after = huge_weights(10_000, 100_000, edit rng)
   members = List.filled_by(1_000_000, _ => rng.below(100_000))
   result = Plan(before, after).redraw(members, () => rng.next())
 
@@ -33,8 +34,8 @@ fn check_many_members(edit rng: random.Rng) {
 
 // On a line, with the distance squared, the one cheapest plan is to match the options in order.
 fn check_nearby(old_count: Size, new_count: Size, edit rng: random.Rng) {
-  before = random_weights(0, old_count, edit rng)
-  after = random_weights(0, new_count, edit rng)
+  before = huge_weights(0, old_count, edit rng)
+  after = huge_weights(0, new_count, edit rng)
   nearby = Plan.nearby(before, after, (from, to) => (from - to) * (from - to))
   if nearby.routes() != Plan(before, after).routes() { fail Mismatch { what: "nearby routes" } }
 }
@@ -44,7 +45,7 @@ fn check_nearby(old_count: Size, new_count: Size, edit rng: random.Rng) {
 fn check_close_distances(count: Size, far: Int, edit rng: random.Rng) {
   var nearest = List.filled_by(count, i => count + i)
   rng.shuffle(edit nearest)
-  before = random_weights(0, count, edit rng)
+  before = huge_weights(0, count, edit rng)
   after = Weights<Int>.new(List.filled_by(count, i => (nearest[i], Int(before.weight(i)))).sorted())
   plan = Plan.nearby(before, after, (from, to) => if to == nearest[from] { far - 1 } else { far })
   if plan.routes().any(route => route.to != nearest[route.from]) {

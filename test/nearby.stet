@@ -1,31 +1,19 @@
 // Runs large nearby plans that are full of ties through the built package, within time limits.
 
 import random
-import redraw { Fraction, Plan, Weights }
+import redraw { Fraction, Plan }
 import ./support/checks { Mismatch, within_limit }
-
-type Listing = ascending | descending | shuffled
-
-// Gives a weight of 1 to each of the options from `first` on.
-fn Listing.weights(self, first: Int, count: Size, edit rng: random.Rng) -> Weights<Int> {
-  var pairs = List.filled_by(count, i => (first + i, 1))
-  match self {
-    :ascending => {}
-    :descending => pairs.reverse()
-    :shuffled => rng.shuffle(edit pairs)
-  }
-
-  Weights<Int>.new(pairs)
-}
+import ./support/inputs { Listing, equal_weights, numbered }
 
 // Each old server gives way to as many new ones of its own size. A move to a smaller one costs
 // `penalty`, so the one shortest plan has everybody keep their size.
 fn check_sizes(old_count: Size, new_count: Size, penalty: Int?, edit rng: random.Rng) {
+  listings: List<Listing> = [:ascending, :descending, :shuffled]
   per_size = new_count / old_count
-  for old_listing in Listing.all {
-    for new_listing in Listing.all {
-      before = old_listing.weights(0, old_count, edit rng)
-      after = new_listing.weights(old_count, new_count, edit rng)
+  for old_listing in listings {
+    for new_listing in listings {
+      before = equal_weights(0, old_listing.points(old_count, edit rng))
+      after = equal_weights(old_count, new_listing.points(new_count, edit rng))
       what = "{old_count} {old_listing} servers to {new_count} {new_listing}"
       routes = within_limit(what, 10s, () => Plan.nearby_with_bars(before, after, (from, to) => {
         if to - old_count < per_size * from { penalty } else { 1 }
@@ -41,9 +29,8 @@ fn check_sizes(old_count: Size, new_count: Size, penalty: Int?, edit rng: random
 }
 
 // The last 100 of many equal options are removed, or added. A move costs 1, or 0 within a zone.
-fn check_zones(count: Size, limit: Duration, edit rng: random.Rng) {
-  few = Listing.ascending.weights(0, count, edit rng)
-  many = Listing.ascending.weights(0, count + 100, edit rng)
+fn check_zones(count: Size, limit: Duration) {
+  (few, many) = (numbered(List.filled(count, 1)), numbered(List.filled(count + 100, 1)))
   for is_removal in [true, false] {
     for has_zones in [true, false] {
       what = "{count} options, removal {is_removal}, zones {has_zones}"
@@ -64,6 +51,6 @@ fn main() {
   check_sizes(3000, 3000, 1000, edit rng)
   check_sizes(3000, 3000, none, edit rng)
   check_sizes(100, 100_000, none, edit rng)
-  check_zones(100_000, 10s, edit rng)
-  check_zones(1_000_000, 1m, edit rng)
+  check_zones(100_000, 10s)
+  check_zones(1_000_000, 1m)
 }

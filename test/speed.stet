@@ -4,10 +4,11 @@
 import random
 import redraw { Plan, Weights }
 import ./support/checks { expect_as_quick, timed }
+import ./support/inputs { Listing, equal_weights, numbered, random_weights }
 
 // The options are points on a line, and they all close in favor of one at each end.
 fn time_merging(points: [Int]) -> Duration {
-  before = Weights<Int>.new(points.map(point => (point, 1)))
+  before = equal_weights(0, points)
   after = Weights<Int>.new([(-1, 1), (points.size, 3)])
   (plan, took) = timed(() => Plan.nearby(before, after, (from, to) => (from - to).abs()))
   if plan.routes().any(route => (route.to == -1) != (route.from < points.size / 4)) {
@@ -24,29 +25,12 @@ fn check_sorted_options(edit rng: random.Rng) {
   expect_as_quick("sorted options", () => time_merging(sorted), () => time_merging(shuffled))
 }
 
-// Orders in which a caller may list options that lie along a line.
-type Listing = ascending | descending | outside_in | inside_out | two_runs | shuffled
-
-fn Listing.points(self, count: Size, edit rng: random.Rng) -> List<Int> {
-  var points = List.filled_by(count, i => i)
-  match self {
-    :ascending => {}
-    :descending => points.reverse()
-    :outside_in => points.sort_by(point => -(2 * point - count).abs())
-    :inside_out => points.sort_by(point => (2 * point - count).abs())
-    :two_runs => points.sort_by(point => point % 2)
-    :shuffled => rng.shuffle(edit points)
-  }
-
-  points
-}
-
 // A few hubs that either take over from many options on a line, or give way to them.
 data Change { hubs: List<(Int, Int)>, hubs_close: Bool, power: Size }
 
 fn Change.time(self, points: [Int]) -> Duration {
   few = Weights<Int>.new(@hubs)
-  many = Weights<Int>.new(points.map(point => (point, 1)))
+  many = equal_weights(0, points)
   (before, after) = if @hubs_close { (few, many) } else { (many, few) }
   (plan, took) =
     timed(() => Plan.nearby(before, after, (from, to) => (from - to).abs().pow(@power)))
@@ -74,8 +58,7 @@ fn check_listings(edit rng: random.Rng) {
 // Equal options all give way to others. Each list has the numbers from 0 in some order, and
 // `distance` takes one from each.
 fn time_replacing(olds: [Int], news: [Int], distance: fn(Int, Int) -> Int?) -> Duration {
-  before = Weights<Int>.new(olds.map(i => (i, 1)))
-  after = Weights<Int>.new(news.map(j => (olds.size + j, 1)))
+  (before, after) = (equal_weights(0, olds), equal_weights(olds.size, news))
   (plan, took) =
     timed(() => Plan.nearby_with_bars(before, after, (from, to) => distance(from, to - olds.size)))
   if plan.turnover().to_float() != 1.0 { panic("everybody moves") }
@@ -165,11 +148,7 @@ fn check_ties(edit rng: random.Rng) {
 // Returns two plans. Given one, the compiler could do its work just once for a whole loop of calls,
 // which it can't for a server that's handling requests.
 fn two_plans(options: Size, edit rng: random.Rng) -> List<Plan<Int>> {
-  var weights = List<Weights<Int>>()
-  for _ in 0..3 {
-    weights.push(Weights<Int>.new(List.filled_by(options, i => (i, rng.between(1, 1 << 40)))))
-  }
-
+  weights = List.filled_by(3, _ => random_weights(0, options, edit rng))
   [Plan(weights[0], weights[1]), Plan(weights[1], weights[2])]
 }
 
@@ -239,10 +218,6 @@ fn Shape.plan(self, options: Size, edit rng: random.Rng) -> Plan<Int> {
   }
 
   Plan(numbered(before), numbered(after))
-}
-
-fn numbered(weights: [Int]) -> Weights<Int> {
-  Weights<Int>.new(List.filled_by(weights.size, i => (i, weights[i])))
 }
 
 // Balances 60,000 members, who are each on an option of their own, in calls of this many.

@@ -1,7 +1,8 @@
 import random
 import redraw { Fraction, Move, Plan, StuckBits, UnknownOption, Weights }
 import ../helpers { OutOfBits, Script }
-import ./cases { is_near, lettered, numbered }
+import ../test/support/inputs { numbered }
+import ./cases { is_near, lettered }
 
 // Redraws many times, and expects just these results, each with a chance of 1 in its number.
 fn expect_odds(plan: Plan<Text>, members: Str, odds: [(Str, Int)]) {

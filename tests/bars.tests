@@ -1,7 +1,8 @@
 import random
 import redraw { Fraction, NoWayOut, Plan, Route, Weights }
 import ../helpers { Script }
-import ./cases { lettered, numbered, route_lines }
+import ../test/support/inputs { numbered }
+import ./cases { lettered, route_lines }
 
 // Plans between lettered options. `rows` has the distances from a, b and so on to x, y and so on.
 fn plan_for(before: Str, after: Str, rows: [List<Int?>]) -> Plan<Text> {

@@ -2,7 +2,8 @@
 
 import random
 import redraw { NoWayOut, Plan, StuckBits }
-import ./cases { expect_exact, numbered, route_lines }
+import ../test/support/inputs { numbered }
+import ./cases { expect_exact, route_lines }
 
 // Six options share eight members, before and after. `distances` has a row for each option.
 data Change { before: List<Int>, after: List<Int>, distances: List<Int?> }

@@ -4,7 +4,8 @@
 import random
 import redraw { Fraction, Move, Plan, Route, Weights }
 import ../helpers { is_rounded }
-import ./cases { Draft, Option, is_near, numbered, weights_of }
+import ../test/support/inputs { numbered, random_weights }
+import ./cases { Draft, Option, is_near, weights_of }
 
 fn mean_taking(routes: [Route<Int>], members: [Int]) -> Fraction {
   var mean = Fraction(0, 1)
@@ -58,14 +59,11 @@ test "every count is in bounds, for small weights and any assignments" (
 }
 
 // Twelve options overlap with twelve others, so some are removed and some are new.
-fn random_weights(first: Int, bits: Int, edit rng: random.Rng) -> Weights<Int> {
-  Weights<Int>.new(List.filled_by(12, i => (first + i, rng.between(1, 1 << bits))))
-}
-
 test "every count is in bounds, for weights of every size" (seed: Int) {
   var rng = random.new(seed)
-  bits = rng.between(1, 59)
-  (before, after) = (random_weights(0, bits, edit rng), random_weights(4, bits, edit rng))
+  most = 1 << rng.between(1, 59)
+  before = random_weights(0, 12, edit rng, most: most)
+  after = random_weights(4, 12, edit rng, most: most)
   members = List.filled_by(rng.below(60), _ => rng.below(16))
   for plan in both_plans(before, after, edit rng) { expect_balanced(plan, members, edit rng) }
 }

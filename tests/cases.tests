@@ -16,11 +16,6 @@ pub fn weights_of(draft: Draft) -> Weights<Int> {
   Weights<Int>.new(by_option.into_list())
 }
 
-// Option i gets the weight at position i.
-pub fn numbered(weights: [Int]) -> Weights<Int> {
-  Weights<Int>.new(List.filled_by(weights.size, i => (i, weights[i])))
-}
-
 // Each letter is an option, and its weight is how often it's written.
 pub fn lettered(letters: Str) -> Weights<Text> {
   var by_option = Map<Text, Int>()

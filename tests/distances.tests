@@ -2,7 +2,8 @@ import codec
 import random
 import redraw { Plan, Weights }
 import sha256
-import ./cases { Draft, expect_exact, numbered, route_lines, weights_of }
+import ../test/support/inputs { numbered }
+import ./cases { Draft, expect_exact, route_lines, weights_of }
 
 fn apart(from: Int, to: Int) -> Int { (from - to).abs() }
 

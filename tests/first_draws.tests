@@ -1,7 +1,8 @@
 import random
 import redraw { StuckBits, Weights }
 import ../helpers { OutOfBits, Script }
-import ./cases { Draft, is_near, numbered, weights_of }
+import ../test/support/inputs { numbered }
+import ./cases { Draft, is_near, weights_of }
 
 type Members = Int where 0 <= it <= 20
 

@@ -4,7 +4,7 @@
 import random
 import redraw { Fraction, Plan }
 import ../helpers { Script }
-import ./cases { numbered }
+import ../test/support/inputs { numbered }
 
 const two_to_64: i128 = 0x1_0000_0000_0000_0000
 

@@ -1,5 +1,6 @@
 import redraw { Fraction, Plan, Weights }
-import ./cases { Draft, numbered, route_lines, weights_of }
+import ../test/support/inputs { numbered }
+import ./cases { Draft, route_lines, weights_of }
 
 test "a new option takes an equal part from each of the others" {
   plan = Plan(numbered([1, 1]), numbered([1, 1, 1]))

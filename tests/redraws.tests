@@ -1,7 +1,8 @@
 import random
 import redraw { Fraction, Move, Plan, StuckBits, UnknownOption, Weights }
 import ../helpers { OutOfBits, Script }
-import ./cases { Draft, Option, expect_exact, lettered, numbered, weights_of }
+import ../test/support/inputs { numbered }
+import ./cases { Draft, Option, expect_exact, lettered, weights_of }
 
 test "a redraw returns the assignments, the moves and the turnover" {
   plan = Plan(
