@@ -1,0 +1,155 @@
+// Checks that neither the order of the options nor tied distances stall a nearby plan, in the built
+// package.
+
+import random
+import redraw { Plan, Weights }
+import ./support/checks { expect_as_quick, timed }
+import ./support/inputs { Listing, equal_weights }
+
+// The options are points on a line, and they all close in favor of one at each end.
+fn time_merging(points: [Int]) -> Duration {
+  before = equal_weights(0, points)
+  after = Weights<Int>.new([(-1, 1), (points.size, 3)])
+  (plan, took) = timed(() => Plan.nearby(before, after, (from, to) => (from - to).abs()))
+  if plan.routes().any(route => (route.to == -1) != (route.from < points.size / 4)) {
+    panic("the nearest quarter goes to the lighter end")
+  }
+
+  took
+}
+
+fn check_sorted_options(edit rng: random.Rng) {
+  sorted = List.filled_by(100_000, i => i)
+  var shuffled = copy sorted
+  rng.shuffle(edit shuffled)
+  expect_as_quick("sorted options", () => time_merging(sorted), () => time_merging(shuffled))
+}
+
+// A few hubs that either take over from many options on a line, or give way to them.
+data Change { hubs: List<(Int, Int)>, hubs_close: Bool, power: Size }
+
+fn Change.time(self, points: [Int]) -> Duration {
+  few = Weights<Int>.new(@hubs)
+  many = equal_weights(0, points)
+  (before, after) = if @hubs_close { (few, many) } else { (many, few) }
+  (plan, took) =
+    timed(() => Plan.nearby(before, after, (from, to) => (from - to).abs().pow(@power)))
+  if plan.routes().size < points.size { panic("every point has a route") }
+  took
+}
+
+// The order of the options says nothing about the problem, so it shouldn't decide the time.
+fn check_listings(edit rng: random.Rng) {
+  count = 40_000
+  for hubs_close in [false, true] {
+    for power in 1..=2 {
+      hubs = [(-1, rng.between(1, 9)), (count, rng.between(20, 90))]
+      change = Change { hubs, hubs_close, power }
+      shuffled = Listing.shuffled.points(count, edit rng)
+      for listing in Listing.all {
+        points = listing.points(count, edit rng)
+        what = "{listing} options, {change}"
+        expect_as_quick(what, () => change.time(points), () => change.time(shuffled))
+      }
+    }
+  }
+}
+
+// Equal options all give way to others. Each list has the numbers from 0 in some order, and
+// `distance` takes one from each.
+fn time_replacing(olds: [Int], news: [Int], distance: fn(Int, Int) -> Int?) -> Duration {
+  (before, after) = (equal_weights(0, olds), equal_weights(olds.size, news))
+  (plan, took) =
+    timed(() => Plan.nearby_with_bars(before, after, (from, to) => distance(from, to - olds.size)))
+  if plan.turnover().to_float() != 1.0 { panic("everybody moves") }
+  took
+}
+
+// The same with random distances, which are the ordinary kind that the README gives times for.
+fn time_ordinary(olds: [Int], news: [Int]) -> Duration {
+  var rng = random.new(1)
+  time_replacing(olds, news, (_, _) => rng.below(10_000))
+}
+
+// Rules for which sizes of server may replace which. Each allows a server of the same size, and
+// any other choice pushes a long line of servers out of their places.
+type Fit = at_least | at_most | a_little_larger | same_or_next
+
+fn Fit.allows(self, size: Int, new_size: Int, sizes: Size) -> Bool {
+  match self {
+    :at_least => new_size >= size
+    :at_most => new_size <= size
+    :a_little_larger => size <= new_size <= size + sizes / 10
+    :same_or_next => size <= new_size <= size + 1
+  }
+}
+
+// However the servers are listed, a rule on sizes should take no longer than ordinary distances.
+fn check_fits(count: Size, listings: [Listing], edit rng: random.Rng) {
+  for fit in Fit.all {
+    for listing in listings {
+      olds = listing.points(count, edit rng)
+      news = Listing.all[rng.below(Listing.all.size)].points(count, edit rng)
+      penalty = if rng.below(2) == 0 { some(1000) } else { none }
+      expect_as_quick(
+        "{fit} with {count} {listing} servers",
+        () => time_replacing(olds, news, (i, j) => {
+          if fit.allows(i, j, count) { 1 } else { penalty }
+        }),
+        () => time_ordinary(olds, news),
+      )
+    }
+  }
+}
+
+// Distances with few values, between one of a few hubs and one of many options.
+type Ties =
+  | constant
+  | zones          // The hubs have more of their weight in one zone than the options do.
+  | tiers          // A move is within a rack, a zone or a region, or else across.
+  | ring_of_zones  // A hub reaches its own zone and the next, and is barred from the rest.
+  | window         // A hub suits the options of its own size, and of a few sizes up.
+  | scattered      // No two options are alike.
+
+fn Ties.distance(self, hub: Int, option: Int, hubs: Size, edit rng: random.Rng) -> Int? {
+  match self {
+    :constant => 1
+    :zones => Int((hub % 5 < 3) != (option % 2 == 0))
+    :tiers => [64, 16, 4].count(size => hub % size != option % size)
+    :ring_of_zones => if (option - hub).floor_mod(hubs) <= 1 { 1 } else { none }
+    :window => if Fit.a_little_larger.allows(hub, option % hubs, hubs) { 1 } else { 1000 }
+    :scattered => rng.below(2)
+  }
+}
+
+// Tied distances should take no longer than ordinary ones, whichever side has more options.
+fn check_ties(edit rng: random.Rng) {
+  few = Listing.ascending.points(100, edit rng)
+  many = Listing.ascending.points(30_000, edit rng)
+  for ties in Ties.all {
+    expect_as_quick(
+      "{ties} from few options",
+      () => time_replacing(few, many, (hub, option) => {
+        ties.distance(hub, option, few.size, edit rng)
+      }),
+      () => time_ordinary(few, many),
+    )
+
+    expect_as_quick(
+      "{ties} to few options",
+      () => time_replacing(many, few, (option, hub) => {
+        ties.distance(hub, option, few.size, edit rng)
+      }),
+      () => time_ordinary(many, few),
+    )
+  }
+}
+
+fn main() {
+  var rng = random.new(1)
+  check_listings(edit rng)
+  check_sorted_options(edit rng)
+  check_fits(1000, Listing.all, edit rng)
+  check_fits(3000, [:ascending], edit rng)
+  check_ties(edit rng)
+}
