@@ -2,57 +2,52 @@
 // package.
 
 import random
-import redraw { Plan, Weights }
+import redraw { Plan, Route, Weights }
 import ./support/checks { expect_as_quick, timed }
 import ./support/inputs { Listing, equal_weights }
 
-// The options are points on a line, and they all close in favor of one at each end.
-fn time_merging(points: [Int]) -> Duration {
-  before = equal_weights(0, points)
-  after = Weights<Int>.new([(-1, 1), (points.size, 3)])
-  (plan, took) = timed(() => Plan.nearby(before, after, (from, to) => (from - to).abs()))
-  if plan.routes().any(route => (route.to == -1) != (route.from < points.size / 4)) {
-    panic("the nearest quarter goes to the lighter end")
-  }
-
-  took
-}
-
-fn check_sorted_options(edit rng: random.Rng) {
-  sorted = List.filled_by(100_000, i => i)
-  var shuffled = copy sorted
-  rng.shuffle(edit shuffled)
-  expect_as_quick("sorted options", () => time_merging(sorted), () => time_merging(shuffled))
-}
-
-// A few hubs that either take over from many options on a line, or give way to them.
-data Change { hubs: List<(Int, Int)>, hubs_close: Bool, power: Size }
+// Two hubs, one at each end of a line of equal options, either take over from those or give way to
+// them. A move costs its length to some power.
+data Change { count: Size, near_weight: Int, far_weight: Int, hubs_close: Bool, power: Size }
 
 fn Change.time(self, points: [Int]) -> Duration {
-  few = Weights<Int>.new(@hubs)
-  many = equal_weights(0, points)
-  (before, after) = if @hubs_close { (few, many) } else { (many, few) }
+  hubs = Weights<Int>.new([(-1, @near_weight), (@count, @far_weight)])
+  line = equal_weights(0, points)
+  (before, after) = if @hubs_close { (hubs, line) } else { (line, hubs) }
   (plan, took) =
     timed(() => Plan.nearby(before, after, (from, to) => (from - to).abs().pow(@power)))
-  if plan.routes().size < points.size { panic("every point has a route") }
+  routes = plan.routes()
+  if routes.size < @count { panic("every point has a route") }
+  if not routes.all(route => @is_shortest(route)) { panic("each hub gets its own end of the line") }
   took
+}
+
+// The one shortest plan cuts the line in proportion to the hubs' weights, maybe through a point.
+fn Change.is_shortest(self, route: Route<Int>) -> Bool {
+  (hub, point) = if @hubs_close { (route.from, route.to) } else { (route.to, route.from) }
+  (cut, total) = (@near_weight * @count, @near_weight + @far_weight)
+  if hub == -1 { point * total < cut } else { (point + 1) * total > cut }
 }
 
 // The order of the options says nothing about the problem, so it shouldn't decide the time.
-fn check_listings(edit rng: random.Rng) {
-  count = 40_000
+fn Change.check_listings(self, edit rng: random.Rng) {
+  shuffled = Listing.shuffled.points(@count, edit rng)
+  for listing in Listing.all {
+    points = listing.points(@count, edit rng)
+    expect_as_quick("{listing} options, {self}", () => @time(points), () => @time(shuffled))
+  }
+}
+
+fn check_lines(edit rng: random.Rng) {
   for hubs_close in [false, true] {
     for power in 1..=2 {
-      hubs = [(-1, rng.between(1, 9)), (count, rng.between(20, 90))]
-      change = Change { hubs, hubs_close, power }
-      shuffled = Listing.shuffled.points(count, edit rng)
-      for listing in Listing.all {
-        points = listing.points(count, edit rng)
-        what = "{listing} options, {change}"
-        expect_as_quick(what, () => change.time(points), () => change.time(shuffled))
-      }
+      (near_weight, far_weight) = (rng.between(1, 9), rng.between(20, 90))
+      Change { count: 40_000, near_weight, far_weight, hubs_close, power }.check_listings(edit rng)
     }
   }
+
+  largest = Change { count: 100_000, near_weight: 1, far_weight: 3, hubs_close: false, power: 1 }
+  largest.check_listings(edit rng)
 }
 
 // Equal options all give way to others. Each list has the numbers from 0 in some order, and
@@ -147,8 +142,7 @@ fn check_ties(edit rng: random.Rng) {
 
 fn main() {
   var rng = random.new(1)
-  check_listings(edit rng)
-  check_sorted_options(edit rng)
+  check_lines(edit rng)
   check_fits(1000, Listing.all, edit rng)
   check_fits(3000, [:ascending], edit rng)
   check_ties(edit rng)
