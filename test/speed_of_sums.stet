@@ -14,6 +14,23 @@ type Shape =
   | paired  // Two options of related weights lose one member between them, so the moves are whole.
   | late  // Such pairs lose a member and a half, by chances with different denominators.
 
+// What each shape is held to. A sum whose chances cancel late grows long on the way to a short
+// answer, so it's compared with another long sum. The shape `late` makes a balanced redraw work
+// out that sum too, so its time there doesn't grow in step with its routes.
+fn Shape.check(self, edit rng: random.Rng) {
+  match self {
+    :unrelated | :replaced | :nudged => {
+      @balances_in_step_with_routes(edit rng)
+      sums_as_quickly_as_it_lists("{self}", @plan(listed_count, edit rng))
+    }
+    :paired => {
+      @balances_in_step_with_routes(edit rng)
+      @keeps_up_with_a_long_sum(edit rng)
+    }
+    :late => @keeps_up_with_a_long_sum(edit rng)
+  }
+}
+
 fn Shape.plan(self, options: Size, edit rng: random.Rng) -> Plan<Int> {
   large = List.filled_by(options, _ => rng.between(1 << 39, 1 << 40))
   half = options / 2
@@ -39,12 +56,61 @@ fn Shape.plan(self, options: Size, edit rng: random.Rng) -> Plan<Int> {
   Plan(numbered(before), numbered(after))
 }
 
-// Balances 60,000 members, who are each on an option of their own, in calls of this many.
-fn Shape.time(self, options: Size, edit rng: random.Rng) -> Duration {
-  plan = @plan(options, edit rng)
-  members = List.filled_by(options, i => i)
+// A balanced redraw's work should grow with its routes, and not with their square.
+fn Shape.balances_in_step_with_routes(self, edit rng: random.Rng) {
+  var other = random.new(rng.below(1000))
+  expect_as_quick(
+    "balancing {self} options in one call",
+    () => time_balancing(@plan(60_000, edit rng), 60_000, 1, edit rng),
+    () => time_balancing(@plan(600, edit other), 600, 100, edit other),
+  )
+}
+
+const listed_count = 40_000
+
+// Adding up the chances of leaving should take no longer than listing them and checking that the
+// sum is in lowest terms.
+fn sums_as_quickly_as_it_lists(what: Str, plan: Plan<Int>) {
+  members = one_on_each(listed_count)
+  answer = plan.expected_moves(members)
+  expect_as_quick(
+    "expected moves of {what} weights",
+    () => time_of(() => plan.expected_moves(members) == answer),
+    () => time_of(() => {
+      plan.routes().size > 0 and answer.numerator.gcd(answer.denominator).to_u64() == 1
+    }),
+  )
+}
+
+// Neither the sum nor a balanced redraw should take longer than a sum of as many unrelated chances.
+fn Shape.keeps_up_with_a_long_sum(self, edit rng: random.Rng) {
+  count = 30_000
+  unrelated = Shape.unrelated.plan(2 * count, edit rng)  // Half of these options shrink.
+  plan = @plan(count, edit rng)
+  expect_as_quick(
+    "expected moves of {self} weights",
+    () => time_sum(plan, count),
+    () => time_sum(unrelated, 2 * count),
+  )
+
+  expect_as_quick(
+    "balancing {self} options",
+    () => time_balancing(plan, count, 1, edit rng),
+    () => time_sum(unrelated, 2 * count),
+  )
+}
+
+// The weights 1, 2, 3 and so on are reversed.
+fn check_reversal(listing: Listing, edit rng: random.Rng) {
+  before = listing.points(listed_count, edit rng).map(point => point + 1)
+  after = before.map(weight => listed_count + 1 - weight)
+  sums_as_quickly_as_it_lists("{listing}", Plan(numbered(before), numbered(after)))
+}
+
+fn time_balancing(plan: Plan<Int>, options: Size, calls: Size, edit rng: random.Rng) -> Duration {
+  members = one_on_each(options)
   time_of(() => {
-    for _ in 0..60_000 / options {
+    for _ in 0..calls {
       if plan.redraw_balanced(members, () => rng.next()).assignments.size != options {
         return false
       }
@@ -54,14 +120,12 @@ fn Shape.time(self, options: Size, edit rng: random.Rng) -> Duration {
   })
 }
 
-// A balanced redraw's work should grow with its routes, and not with their square.
-fn check_many_routes(edit rng: random.Rng) {
-  var other = random.new(rng.below(1000))
-  for shape in Shape.all.filter(shape => shape != :late) {  // `check_long_sums` has that one.
-    what = "balancing {shape} options"
-    expect_as_quick(what, () => shape.time(60_000, edit rng), () => shape.time(600, edit other))
-  }
+fn time_sum(plan: Plan<Int>, options: Size) -> Duration {
+  members = one_on_each(options)
+  time_of(() => not plan.expected_moves(members).numerator.is_zero())
 }
+
+fn one_on_each(options: Size) -> List<Int> { List.filled_by(options, option => option) }
 
 fn time_of<E>(check: fn() -> Bool fails E) -> Duration {
   (holds, took) = timed(check)
@@ -69,66 +133,8 @@ fn time_of<E>(check: fn() -> Bool fails E) -> Duration {
   took
 }
 
-// Whatever the chances of leaving are, adding them up should take no longer than listing them and
-// checking that the sum is in lowest terms.
-fn check_sums(edit rng: random.Rng) {
-  count = 40_000
-  members = List.filled_by(count, i => i)
-  shapes: List<Shape> = [:unrelated, :replaced, :nudged]
-  var plans = shapes.map(shape => ("{shape}", shape.plan(count, edit rng)))
-  for listing in Listing.all {
-    weights = listing.points(count, edit rng).map(point => point + 1)
-    plans.push(
-      ("{listing}", Plan(numbered(weights), numbered(weights.map(weight => count + 1 - weight))))
-    )
-  }
-
-  for (what, plan) in plans {
-    answer = plan.expected_moves(members)
-    job = "expected moves of {what} weights"
-    expect_as_quick(
-      job,
-      () => time_of(() => plan.expected_moves(members) == answer),
-      () => {
-        time_of(
-          () => plan.routes().size > 0 and answer.numerator.gcd(answer.denominator).to_u64() == 1
-        )
-      },
-    )
-  }
-}
-
-// Where chances cancel late, a sum grows long on the way to a short answer. That should take no
-// longer than a sum of as many unrelated chances, which `check_sums` keeps quick.
-fn check_long_sums(edit rng: random.Rng) {
-  count = 30_000
-  members = List.filled_by(count, i => i)
-  unrelated = Shape.unrelated.plan(2 * count, edit rng)  // Half of these options shrink.
-  for shape in [Shape.paired, Shape.late] {
-    plan = shape.plan(count, edit rng)
-    expect_as_quick(
-      "expected moves of {shape} weights",
-      () => time_sum(plan, count),
-      () => time_sum(unrelated, 2 * count),
-    )
-    expect_as_quick(
-      "balancing {shape} options",
-      () => time_of(() => {
-        plan.redraw_balanced(members, () => rng.next()).assignments.size == count
-      }),
-      () => time_sum(unrelated, 2 * count),
-    )
-  }
-}
-
-fn time_sum(plan: Plan<Int>, options: Size) -> Duration {
-  members = List.filled_by(options, i => i)
-  time_of(() => not plan.expected_moves(members).numerator.is_zero())
-}
-
 fn main() {
   var rng = random.new(1)
-  check_many_routes(edit rng)
-  check_sums(edit rng)
-  check_long_sums(edit rng)
+  for shape in Shape.all { shape.check(edit rng) }
+  for listing in Listing.all { check_reversal(listing, edit rng) }
 }
