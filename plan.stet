@@ -1,13 +1,14 @@
 // A plan says, for each option, how likely a member on it is to stay, and where they go otherwise.
 
-part balanced, decks, expected, moves, routes, tallies
+part balanced, decks, expected, moves, priced, routes, tallies
 
 import ./coupling { arrivals, is_coupling, is_maximal, only_the_surplus_moves, staying }
 import ./fraction { Fraction }
 import ./lottery { Lottery }
 import ./nearby
 import ./redraw { NoWayOut }
-import ./shortest { nothing_is_shorter, rise, travel }
+import ./refusal { refusal_for }
+import ./scaling { are_shares_of, common_shares, lost_share, old_tickets, option_order, share_of }
 import ./tickets { Count }
 import ./transport { Share, can_move, has_equal_totals, total_surplus }
 import ./traps { Trap }
@@ -116,105 +117,12 @@ pub fn Plan.nearby_with_bars<Option: Key + Copy + Owned, E>(
   }
 }
 
-// Names a trap's options. The claims carry what's known of their numbers over to their weights.
-fn refusal_for<Option: Key + Copy + Owned>(
-  trap: Trap,
-  shares: Map<Option, Share>,
-  before: Weights<Option>,
-  after: Weights<Option>,
-) -> NoWayOut<Option> {
-  proved require are_shares_of(shares, before, after)
-  proved require trap.shut_in.loses(shares.values()) and trap.shut_out.gains(shares.values())
-
-  claim result.options.all_distinct(option => option)
-    and result.options.sum(option => loss(before, after, option)) > 0
-  claim result.shut_out.all_distinct(option => option)
-    and result.shut_out.sum(option => loss(before, after, option)) < 0
-  claim every from: Option {
-    every to: Option {
-      leaves = result.options.has(from) and not result.options.has(to)
-      enters = result.shut_out.has(to) and not result.shut_out.has(from)
-      if loss(before, after, from) > 0 and loss(before, after, to) < 0 and (leaves or enters) {
-        shares.position(from) is some(i)
-          and shares.position(to) is some(j)
-          and can_move(shares.values(), i, j)
-          and trap.is_crossed(i, j)
-      }
-    }
-  }
-
-  NoWayOut { options: trap.shut_in.options(shares), shut_out: trap.shut_out.options(shares) }
-}
-
 // Returns the share of members that's expected to move, if they follow the old weights. This is the
 // total variation distance between the two sets of weights.
 pub fn Plan.turnover(self) -> Fraction {
   claim @has_turnover(result)
 
   Fraction(@moving_count, @ticket_count)
-}
-
-// Multiplying each set of weights by the other's total gives both the same total, with no rounding.
-fn common_shares<Option: Key + Copy + Owned>(
-  before: Weights<Option>,
-  after: Weights<Option>,
-) -> Map<Option, Share> {
-  claim has_equal_totals(result.values())
-  claim old_tickets(result) == before.total * after.total
-  claim are_shares_of(result, before, after) and result.keys() == option_order(before, after)
-
-  var shares = Map<Option, Share>()
-  spec var old_weight_done = 0
-  for option, weight in before.by_option {
-    invariant old_weight_done + _rest.entry_list().sum(entry => entry.value) == before.total
-    invariant old_tickets(shares) == old_weight_done * after.total and new_tickets(shares) == 0
-    invariant shares.keys() + _rest.keys() == before.by_option.keys()
-    invariant every each: Option {
-      shares.has(each) == (before.by_option.has(each) and not _rest.has(each))
-    }
-
-    invariant every each, share in shares {
-      share.before == before.weight(each) * after.total and share.after == 0
-    }
-
-    shares[option] = Share { before: i128(weight) * after.total, after: 0 }
-    spec old_weight_done += weight
-  }
-
-  spec var new_weight_done = 0
-  for option, weight in after.by_option {
-    invariant new_weight_done + _rest.entry_list().sum(entry => entry.value) == after.total
-    invariant old_tickets(shares) == before.total * after.total
-    invariant new_tickets(shares) == new_weight_done * before.total
-    invariant shares.keys() + _rest.keys().filter(each => not before.by_option.has(each))
-      == option_order(before, after)
-    invariant every each: Option {
-      shares.has(each)
-        == (before.by_option.has(each) or (after.by_option.has(each) and not _rest.has(each)))
-    }
-
-    invariant every each: Option {
-      share_of(shares, each).before == before.weight(each) * after.total
-        and share_of(shares, each).after
-          == if _rest.has(each) { 0 } else { after.weight(each) * before.total }
-    }
-
-    prove share_of(shares, option).after == 0
-    spec so_far = new_tickets(shares)
-    shares.get_or_insert(option, Share { before: 0, after: 0 }).after = i128(weight) * before.total
-    prove new_tickets(shares) == so_far + weight * before.total
-    spec new_weight_done += weight
-  }
-
-  shares
-}
-
-spec fn old_tickets<Option: Key + Copy + Owned>(shares: Map<Option, Share>) -> Int {
-  shares.values().sum(share => share.before)
-}
-
-spec fn new_tickets<Option: Key + Copy + Owned>(shares: Map<Option, Share>) -> Int {
-  shares.values().sum(share => share.after)
 }
 
 // The plan leads from these old weights to these new ones.
@@ -224,143 +132,9 @@ pub spec fn Plan.is_between(self, before: Weights<Option>, after: Weights<Option
     and @shares.keys() == option_order(before, after)
 }
 
-// The options with an old weight come first, and then the rest, each in the order of its own list.
-spec fn option_order<Option: Key + Copy + Owned>(
-  before: Weights<Option>,
-  after: Weights<Option>,
-) -> [Option] {
-  before.by_option.keys()
-    + after.by_option.keys().filter(option => not before.by_option.has(option))
-}
-
-// No other way to deal out the tickets avoids the bars, and moves as few members over a shorter
-// distance.
-pub spec fn Plan.is_shortest(
-  self,
-  table: Map<(Option, Option), Int>,
-  bars: Set<(Option, Option)>,
-) -> Bool {
-  every other: List<Lottery> {
-    if @is_rival(other, bars) {
-      travel(@lotteries, (from, to) => looked_up(table, @shares, from, to))
-        <= travel(other, (from, to) => looked_up(table, @shares, from, to))
-    }
-  }
-}
-
-spec fn Plan.is_rival(self, other: [Lottery], bars: Set<(Option, Option)>) -> Bool {
-  is_coupling(other, @shares.values())
-    and staying(other) >= staying(@lotteries)
-    and every from in 0..@shares.size {
-      every to in 0..@shares.size {
-        if from != to and @is_barred(bars, from, to) { other[from].tickets_for(to) == 0 }
-      }
-    }
-}
-
-spec fn Plan.is_barred(self, bars: Set<(Option, Option)>, from: Int, to: Int) -> Bool {
-  0 <= from < @shares.size
-    and 0 <= to < @shares.size
-    and bars.has((@shares.key_at(from), @shares.key_at(to)))
-}
-
-// No ticket leads along a barred route. Staying put isn't a route.
-pub spec fn Plan.avoids(self, bars: Set<(Option, Option)>) -> Bool {
-  every from: Option {
-    every to: Option {
-      if from != to and bars.has((from, to)) { @tickets_between(from, to) == 0 }
-    }
-  }
-}
-
-// Between these two options, the price rises by no more than the distance, and by exactly that if
-// any ticket leads there. None does if the route is barred.
-spec fn Plan.is_priced(self, from: Int, to: Int, distance: Int?) -> Bool {
-  0 <= from < @lotteries.size
-    and if distance is some(length) {
-      rise(@prices, from, to) <= length
-        and (@lotteries[from].tickets_for(to) == 0 or rise(@prices, from, to) == length)
-    } else {
-      @lotteries[from].tickets_for(to) == 0
-    }
-}
-
-pub spec fn Plan.has_prices(
-  self,
-  table: Map<(Option, Option), Int>,
-  bars: Set<(Option, Option)>,
-) -> Bool {
-  every from in 0..@shares.size {
-    every to in 0..@shares.size {
-      if can_move(@shares.values(), from, to) {
-        if @is_barred(bars, from, to) {
-          @is_priced(from, to, none)
-        } else {
-          @is_priced(from, to, looked_up(table, @shares, from, to))
-        }
-      }
-    }
-  }
-}
-
-pub proof fn priced_is_shortest<Option: Key + Copy + Owned>(
-  plan: Plan<Option>,
-  table: Map<(Option, Option), Int>,
-  bars: Set<(Option, Option)>,
-) {
-  require plan.has_prices(table, bars)
-
-  claim plan.is_shortest(table, bars) and plan.avoids(bars)
-
-  prove every other: List<Lottery> {
-    if plan.is_rival(other, bars) {
-      travel(plan.lotteries, (from, to) => looked_up(table, plan.shares, from, to))
-        <= travel(other, (from, to) => looked_up(table, plan.shares, from, to))
-    }
-  } by {
-    nothing_is_shorter(
-      plan.lotteries,
-      other,
-      plan.shares.values(),
-      plan.prices,
-      (from, to) => looked_up(table, plan.shares, from, to),
-    )
-  }
-}
-
-// The distance between two options, by their numbers.
-spec fn looked_up<Option: Key + Copy + Owned>(
-  table: Map<(Option, Option), Int>,
-  shares: Map<Option, Share>,
-  from: Int,
-  to: Int,
-) -> Int {
-  if not (0 <= from < shares.size and 0 <= to < shares.size) { return 0 }
-  table.get((shares.key_at(from), shares.key_at(to))) else 0
-}
-
 // The fraction is the share of the plan's tickets that don't leave a member where they are.
 pub spec fn Plan.has_turnover(self, turnover: Fraction) -> Bool {
   turnover.equals(@ticket_count - staying(@lotteries), @ticket_count)
-}
-
-// How far an option's share falls, out of `before.total * after.total`. It's negative if it grows.
-pub spec fn loss<Option: Key + Copy + Owned>(
-  before: Weights<Option>,
-  after: Weights<Option>,
-  option: Option,
-) -> Int {
-  before.weight(option) * after.total - after.weight(option) * before.total
-}
-
-// The share that the options lose between them, out of `before.total * after.total`.
-pub spec fn lost_share<Option: Key + Copy + Owned>(
-  before: Weights<Option>,
-  after: Weights<Option>,
-) -> Int {
-  before.by_option.keys().sum(
-    option => max(before.weight(option) * after.total - after.weight(option) * before.total, 0)
-  )
 }
 
 pub proof fn turnover_is_the_lost_share<Option: Key + Copy + Owned>(
@@ -395,19 +169,4 @@ pub spec fn Plan.tickets_to(self, option: Option) -> Int {
 // How many start and end on it.
 pub spec fn Plan.tickets_staying(self, option: Option) -> Int {
   if @shares.position(option) is some(number) { @lotteries[number].tickets_for(number) } else { 0 }
-}
-
-spec fn are_shares_of<Option: Key + Copy + Owned>(
-  shares: Map<Option, Share>,
-  before: Weights<Option>,
-  after: Weights<Option>,
-) -> Bool {
-  every option: Option {
-    share_of(shares, option).before == before.weight(option) * after.total
-      and share_of(shares, option).after == after.weight(option) * before.total
-  }
-}
-
-spec fn share_of<Option: Key + Copy + Owned>(shares: Map<Option, Share>, option: Option) -> Share {
-  shares.get(option) else Share { before: 0, after: 0 }
 }

@@ -3,10 +3,10 @@
 
 import random
 import ./plan {
-  Plan, Redrawn, Route, are_differences, loss, lost_share, priced_is_shortest,
-  turnover_is_the_lost_share,
+  Plan, Redrawn, Route, are_differences, priced_is_shortest, turnover_is_the_lost_share,
 }
 import ./redraw { NoWayOut }
+import ./scaling { loss, lost_share }
 import ./tickets
 import ./weights { Weights }
 
