@@ -2,7 +2,9 @@
 
 part balanced, decks, expected, moves, priced, routes, tallies
 
-import ./coupling { arrivals, is_coupling, is_maximal, only_the_surplus_moves, staying }
+import ./coupling {
+  arrivals, is_coupling, is_maximal, only_follows, only_the_surplus_moves, staying,
+}
 import ./fraction { Fraction }
 import ./lottery { Lottery }
 import ./nearby
@@ -10,7 +12,9 @@ import ./redraw { NoWayOut }
 import ./refusal { refusal_for }
 import ./scaling { are_shares_of, common_shares, lost_share, old_tickets, option_order, share_of }
 import ./tickets { Count }
-import ./transport { Share, can_move, has_equal_totals, total_surplus }
+import ./transport {
+  Share, Transfer, are_ordered, can_move, has_equal_totals, settles, total_surplus,
+}
 import ./traps { Trap }
 import ./weights { Weights }
 
@@ -21,7 +25,7 @@ pub type Plan<Option: Key + Copy + Owned> {
   lotteries: List<Lottery>,
   ticket_count: Count,
   moving_count: Count,
-  prices: ProofOnly<List<i128>> = proof_only([]),
+  prices: ProofOnly<List<i128>>,
 } where ticket_count >= 1
   claim @ticket_count == old_tickets(@shares) and has_equal_totals(@shares.values())
   claim is_coupling(@lotteries, @shares.values()) and is_maximal(@lotteries, @shares.values())
@@ -36,13 +40,9 @@ pub fn Plan.new(before: Weights<Option>, after: Weights<Option>) -> Plan<Option>
   claim never panics
   claim terminates
 
-  ticket_count: Count = i128(before.total) * after.total
   shares = common_shares(before, after)
   numbered = shares.values()
-  lotteries = coupling.build(numbered, transport.in_order(numbered))
-  prove numbered.sum(share => share.before) == ticket_count
-  proof only_the_surplus_moves(lotteries, numbered)
-  Plan { shares, lotteries, ticket_count, moving_count: total_surplus(numbered) }
+  Plan.from_transfers(before, after, shares, numbered, transport.in_order(numbered), proof_only([]))
 }
 
 // Returns a plan that moves just as few members as `Plan.new` does, and has the least expected
@@ -96,7 +96,6 @@ pub fn Plan.nearby_with_bars<Option: Key + Copy + Owned, E>(
     }
   }
 
-  ticket_count: Count = i128(before.total) * after.total
   shares = common_shares(before, after)
   numbered = shares.values()
   nearest = nearby.transfers(numbered, (from, to) => {
@@ -105,16 +104,31 @@ pub fn Plan.nearby_with_bars<Option: Key + Copy + Owned, E>(
     fail refusal_for(trap, shares, before, after)
   }
 
-  lotteries = coupling.build(numbered, nearest.transfers)
+  Plan.from_transfers(before, after, shares, numbered, nearest.transfers, nearest.prices)
+}
+
+// Each option keeps all that it can, and the transfers say where the rest goes. The caller already
+// has the shares as a list, and passes that as `numbered` to save a copy.
+fn Plan.from_transfers(
+  before: Weights<Option>,
+  after: Weights<Option>,
+  take shares: Map<Option, Share>,
+  numbered: [Share],
+  transfers: [Transfer],
+  take prices: ProofOnly<List<i128>>,
+) -> Plan<Option> {
+  proved require numbered == shares.values() and has_equal_totals(numbered)
+  proved require old_tickets(shares) == before.total * after.total
+  proved require settles(transfers, numbered) and are_ordered(transfers)
+
+  claim identical(result.shares, old shares) and result.prices == old prices
+  claim only_follows(result.lotteries, transfers)
+
+  ticket_count: Count = i128(before.total) * after.total
+  lotteries = coupling.build(numbered, transfers)
   prove numbered.sum(share => share.before) == ticket_count
   proof only_the_surplus_moves(lotteries, numbered)
-  Plan {
-    shares,
-    lotteries,
-    ticket_count,
-    moving_count: total_surplus(numbered),
-    prices: nearest.prices,
-  }
+  Plan { shares, lotteries, ticket_count, moving_count: total_surplus(numbered), prices }
 }
 
 // Returns the share of members that's expected to move, if they follow the old weights. This is the

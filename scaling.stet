@@ -107,7 +107,5 @@ pub spec fn lost_share<Option: Key + Copy + Owned>(
   before: Weights<Option>,
   after: Weights<Option>,
 ) -> Int {
-  before.by_option.keys().sum(
-    option => max(before.weight(option) * after.total - after.weight(option) * before.total, 0)
-  )
+  before.by_option.keys().sum(option => max(loss(before, after, option), 0))
 }
