@@ -2,9 +2,6 @@
 
 part of plan
 
-import ./matrix { Cell, Matrix }
-import ./means { Term }
-
 // Draws each member's next option with the same odds as `redraw` does, but not independently. The
 // members who take each route, the members who end on each option and the moves in all each come
 // out as their mean for these assignments, rounded down or up. Given the counts, every choice of

@@ -49,36 +49,6 @@ fn Plan.moves_from(self, number: Size, count: Size) -> Term {
   Term { members: count, tickets: share.surplus(), out_of: share.before }
 }
 
-// Chances are counted out of this, since every lottery's size divides it.
-pub spec fn Plan.whole(self) -> Int { product_of_sizes(@lotteries) }
-
-// The chance that a member leaves an option, out of `whole`.
-pub spec fn Plan.chance_of_leaving(self, option: Option) -> Int { @leaving(@number(option)) }
-
-spec fn Plan.leaving(self, number: Int) -> Int {
-  lottery = @lotteries.get(number) else return 0
-  if lottery.ticket_count == 0 { return 0 }
-  (lottery.ticket_count - lottery.tickets_for(number)) * (@whole() / lottery.ticket_count)
-}
-
 spec fn Plan.leaving_from(self, counts: [MapEntry<Size, Int>]) -> Int {
   counts.sum(entry => entry.value * @leaving(entry.key))
-}
-
-spec fn product_of_sizes(lotteries: [Lottery]) -> Int {
-  claim result >= 1
-
-  last = lotteries.last() else return 1
-  product_of_sizes(lotteries[..lotteries.size - 1]) * max(last.ticket_count, 1)
-}
-
-proof fn size_divides_product(lotteries: [Lottery], at: Int) {
-  require 0 <= at < lotteries.size, lotteries[at].ticket_count > 0
-
-  spec size = lotteries[at].ticket_count
-
-  claim product_of_sizes(lotteries) / size * size == product_of_sizes(lotteries)
-
-  spec earlier = lotteries[..lotteries.size - 1]
-  if at < earlier.size { size_divides_product(earlier, at) }
 }

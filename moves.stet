@@ -2,8 +2,6 @@
 
 part of plan
 
-import ./tickets { StuckBits }
-
 // A member is known by their position in the list of assignments.
 pub data Move<Option: Key + Copy + Owned> { member: Size, from: Option, to: Option }
 
@@ -13,15 +11,6 @@ pub data Redrawn<Option: Key + Copy + Owned> {
   assignments: List<Option>,
   moves: List<Move<Option>>,
   turnover: Fraction,
-}
-
-// A member is on an option that has no weight on either side, so the plan says nothing about them.
-pub data UnknownOption { member: Size }
-
-pub UnknownOption is Shown {
-  fn text(self) -> Text {
-    "member {@member} is on an option with no old weight and no new weight"
-  }
 }
 
 // Draws each member's next option, independently of the others.
@@ -72,15 +61,6 @@ pub fn Plan.redraw<Option: Key + Copy + Owned, E>(
   Redrawn { assignments: next, moves, turnover: @turnover() }
 }
 
-fn Plan.number_of(self, option: Option) -> Size? {
-  claim (result is not none) == @knows(option)
-  claim if result is some(number) { number < @shares.size and @shares.key_at(number) == option }
-
-  number = try @shares.position(option)
-  share = @shares.value_at(number)
-  if share.before > 0 or share.after > 0 { number } else { none }
-}
-
 fn Plan.draw_destination<Option: Key + Copy + Owned, E>(
   self,
   from: Size,
@@ -121,17 +101,6 @@ spec fn Plan.are_drawn(self, options: [Option]) -> Bool {
   draws = Plan.draw_destination.calls
   draws.size == options.size
     and every i, option in options { draws[i].result is some(to) and to == @number(option) }
-}
-
-// The option has a weight on at least one side.
-pub spec fn Plan.knows(self, option: Option) -> Bool {
-  share_of(@shares, option).before > 0 or share_of(@shares, option).after > 0
-}
-
-spec fn Plan.is_first_unknown(self, assignments: [Option], member: Int) -> Bool {
-  0 <= member < assignments.size
-    and not @knows(assignments[member])
-    and every earlier in assignments[..member] { @knows(earlier) }
 }
 
 // A member ends on an option that has a new weight, and only moves from one that shrank to one that

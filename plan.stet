@@ -1,17 +1,21 @@
 // A plan says, for each option, how likely a member on it is to stay, and where they go otherwise.
 
-part balanced, decks, expected, moves, priced, routes, tallies
+// The parts share this file's imports, and have none of their own.
+part balanced, decks, expected, members, moves, odds, priced, routes, tallies
 
 import ./coupling {
   arrivals, is_coupling, is_maximal, only_follows, only_the_surplus_moves, staying,
 }
 import ./fraction { Fraction }
 import ./lottery { Lottery }
+import ./matrix { Cell, Matrix, column_terms }
+import ./means { Term, rounds, rounds_over }
 import ./nearby
 import ./redraw { NoWayOut }
 import ./refusal { refusal_for }
 import ./scaling { are_shares_of, common_shares, lost_share, old_tickets, option_order, share_of }
-import ./tickets { Count }
+import ./shortest { nothing_is_shorter, rise, travel }
+import ./tickets { Count, StuckBits }
 import ./transport {
   Share, Transfer, are_ordered, can_move, has_equal_totals, settles, total_surplus,
 }
@@ -144,43 +148,4 @@ pub spec fn Plan.is_between(self, before: Weights<Option>, after: Weights<Option
   @ticket_count == before.total * after.total
     and are_shares_of(@shares, before, after)
     and @shares.keys() == option_order(before, after)
-}
-
-// The fraction is the share of the plan's tickets that don't leave a member where they are.
-pub spec fn Plan.has_turnover(self, turnover: Fraction) -> Bool {
-  turnover.equals(@ticket_count - staying(@lotteries), @ticket_count)
-}
-
-pub proof fn turnover_is_the_lost_share<Option: Key + Copy + Owned>(
-  plan: Plan<Option>,
-  before: Weights<Option>,
-  after: Weights<Option>,
-) {
-  require plan.is_between(before, after)
-
-  claim plan.ticket_count - staying(plan.lotteries) == lost_share(before, after)
-
-  spec keys = plan.shares.keys()
-  spec count = before.by_option.size
-  prove plan.ticket_count - staying(plan.lotteries)
-    == plan.shares.values().sum(share => share.surplus())
-  prove plan.shares.values().sum(share => share.surplus())
-    == keys.sum(option => share_of(plan.shares, option).surplus())
-  prove keys[count..].sum(option => share_of(plan.shares, option).surplus()) == 0
-  prove keys[..count].sum(option => share_of(plan.shares, option).surplus())
-    == lost_share(before, after)
-}
-
-// How many of the plan's tickets start on an option, and how many end on it.
-pub spec fn Plan.tickets_from(self, option: Option) -> Int {
-  if @shares.position(option) is some(number) { @lotteries[number].ticket_count } else { 0 }
-}
-
-pub spec fn Plan.tickets_to(self, option: Option) -> Int {
-  if @shares.position(option) is some(number) { arrivals(@lotteries, number) } else { 0 }
-}
-
-// How many start and end on it.
-pub spec fn Plan.tickets_staying(self, option: Option) -> Int {
-  if @shares.position(option) is some(number) { @lotteries[number].tickets_for(number) } else { 0 }
 }

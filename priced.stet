@@ -3,8 +3,6 @@
 
 part of plan
 
-import ./shortest { nothing_is_shorter, rise, travel }
-
 // No other way to deal out the tickets avoids the bars, and moves as few members over a shorter
 // distance.
 pub spec fn Plan.is_shortest(

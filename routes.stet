@@ -62,15 +62,6 @@ pub spec fn Plan.has_route(self, route: Route<Option>) -> Bool {
     and route.chance.equals(taken, @tickets_from(route.from))
 }
 
-// How many of the plan's tickets start on one option and end on another.
-pub spec fn Plan.tickets_between(self, from: Option, to: Option) -> Int {
-  if @shares.position(from) is some(source) and @shares.position(to) is some(target) {
-    @lotteries[source].tickets_for(target)
-  } else {
-    0
-  }
-}
-
 spec fn are_distinct<Option: Key + Copy + Owned>(routes: [Route<Option>]) -> Bool {
   every i, route in routes {
     every j in 0..i { routes[j].from != route.from or routes[j].to != route.to }
@@ -92,5 +83,3 @@ spec fn Plan.lists_blocks(self, routes: [Route<Option>], from: Int, count: Int) 
     to == from or any route in routes { @number(route.from) == from and @number(route.to) == to }
   }
 }
-
-spec fn Plan.number(self, option: Option) -> Int { @shares.position(option) else -1 }

@@ -2,9 +2,6 @@
 
 part of plan
 
-import ./matrix { column_terms }
-import ./means { all_divide, rounds, rounds_over, rounds_sum }
-
 // The members who take each route, the members who end on each option and the moves in all are each
 // their mean, rounded down or up. A mean adds up each member's own chance of being counted.
 pub spec fn Plan.is_balanced(self, before: [Option], after: [Option], moves: Int) -> Bool {
