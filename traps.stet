@@ -1,6 +1,7 @@
 // Finds out why the bars leave no plan.
 
 import ./costs { Costs }
+import ./tickets { Count }
 import ./transport { Share, Transfer }
 
 // The group that's shut in loses more tickets than it gains, though every route out of it is
@@ -19,48 +20,57 @@ pub fn find(
   costs: Costs,
   carried: [Transfer],
 ) -> Trap {
+  shut_in = stuck_group(
+    shares.size,
+    shrunk,
+    grown,
+    shrunk.map(option => shares[option].surplus()),
+    carried,
+    (from, to) => costs.between(from, to) is none,
+  )
+
   // Being shut out is being shut in, with time running backward.
-  backward = shares.map(share => Share { before: share.after, after: share.before })
-  carried_back = carried.map(transfer => transfer.reversed())
-  Trap {
-    shut_in: shut_in(shares, shrunk, grown, carried, (from, to) => costs.between(from, to) is none),
-    shut_out: shut_in(
-      backward,
-      grown,
-      shrunk,
-      carried_back,
-      (to, from) => costs.between(from, to) is none,
-    ),
-  }
+  shut_out = stuck_group(
+    shares.size,
+    grown,
+    shrunk,
+    grown.map(option => shares[option].shortfall()),
+    carried.map(transfer => transfer.reversed()),
+    (to, from) => costs.between(from, to) is none,
+  )
+
+  Trap { shut_in, shut_out }
 }
 
-fn shut_in(
-  shares: [Share],
-  shrunk: [Size],
-  grown: [Size],
+// Each of the senders has an amount to send to the receivers. Returns the group of the senders that
+// have some left, and of every option that's stuck with them.
+fn stuck_group(
+  option_count: Size,
+  senders: [Size],
+  receivers: [Size],
+  amounts: [Count],
   carried: [Transfer],
   is_barred: fn(Size, Size) -> Bool,
 ) -> Group {
-  var unsent = shrunk.map(option => shares[option].surplus())
-  var senders = List.filled(grown.size, List<Size>())
+  var unsent = copy amounts, filled_by = List.filled(receivers.size, List<Size>())
   for transfer in carried {
     unsent[transfer.from] -= transfer.amount
-    senders[transfer.to].push(transfer.from)
+    filled_by[transfer.to].push(transfer.from)
   }
 
-  // Wherever a trapped option may go is full, so whoever fills it has no other way out either.
-  var is_inside = List.filled(shares.size, false), waiting = List<Size>()
+  // Wherever a stuck sender may go is full, so whoever fills it has no other way out either.
+  var is_inside = List.filled(option_count, false), waiting = List<Size>()
   for from, left in unsent {
     if left > 0 { waiting.push(from) }
   }
 
   while waiting.pop() is some(from) {
-    if is_inside[shrunk[from]] { continue }
-    is_inside[shrunk[from]] = true
-    for to, option in grown {
+    if is_inside[senders[from]] { continue }
+    is_inside[senders[from]] = true
+    for to, option in receivers {
       if is_inside[option] or is_barred(from, to) { continue }
       is_inside[option] = true
-      waiting.extend(senders[to])
+      waiting.extend(filled_by[to])
     }
   }
 
@@ -70,10 +80,13 @@ fn shut_in(
 // Checks that the groups really are shut in and shut out.
 pub fn Trap.holds(self, shares: [Share], shrunk: [Size], grown: [Size], costs: Costs) -> Bool {
   claim if result { @shut_in.loses(shares) and @shut_out.gains(shares) }
+
+  // Every route that leaves the one group or enters the other is barred.
   claim if result {
-    every from, source in shrunk {
-      (not @shut_in.has(source) or @shut_in.keeps_on_side(true, from, grown, costs))
-        and (@shut_out.has(source) or @shut_out.keeps_on_side(false, from, grown, costs))
+    every i, from in shrunk {
+      every j, to in grown {
+        if @is_crossed(from, to) { has_bar(costs, i, j) }
+      }
     }
   }
 
@@ -81,33 +94,41 @@ pub fn Trap.holds(self, shares: [Share], shrunk: [Size], grown: [Size], costs: C
     and @shut_out.is_inside.size == shares.size
     and @shut_in.net_loss(shares) > 0
     and @shut_out.net_loss(shares) < 0
-    and @shut_in.has_no_way_from(true, shrunk, grown, costs)
-    and @shut_out.has_no_way_from(false, shrunk, grown, costs)
+    and @shut_in.is_closed(:outward, shrunk, grown, costs)
+    and @shut_out.is_closed(:inward, shrunk, grown, costs)
 }
 
-// Checks that no open route crosses the group's edge from the inside, or else from the outside.
-fn Group.has_no_way_from(
+// The two ways for a route to cross a group's edge.
+type Direction = outward | inward
+
+// Checks that every route that crosses the group's edge in this direction is barred.
+fn Group.is_closed(
   self,
-  is_inside: Bool,
+  direction: Direction,
   shrunk: [Size],
   grown: [Size],
   costs: Costs,
 ) -> Bool {
   claim if result {
-    every from, source in shrunk {
-      if @has(source) == is_inside { @keeps_on_side(is_inside, from, grown, costs) }
+    every i, from in shrunk {
+      every j, to in grown {
+        if @is_crossed(direction, from, to) { has_bar(costs, i, j) }
+      }
     }
   }
 
-  for from, source in shrunk {
+  (starts_inside, ends_inside) = (direction is :outward, direction is :inward)
+  for i, from in shrunk {
     // Importers prove this function again, and the invariant keeps that quick.
-    invariant every done in 0..from {
-      if @has(shrunk[done]) == is_inside { @keeps_on_side(is_inside, done, grown, costs) }
+    invariant every done in 0..i {
+      every j, to in grown {
+        if @is_crossed(direction, shrunk[done], to) { has_bar(costs, done, j) }
+      }
     }
 
-    if @is_inside[source] != is_inside { continue }
-    for to, target in grown {
-      if @is_inside[target] != is_inside and costs.between(from, to) is not none { return false }
+    if @is_inside[from] != starts_inside { continue }
+    for j, to in grown {
+      if @is_inside[to] == ends_inside and costs.between(i, j) is not none { return false }
     }
   }
 
@@ -129,19 +150,15 @@ fn Group.net_loss(self, shares: [Share]) -> i128 {
 
 pub spec fn Group.has(self, option: Int) -> Bool { @is_inside.get(option) else false }
 
-// From this position, the route to each of these options is barred unless it's on the same side of
-// the group's edge, which is the inside or else the outside.
-pub spec fn Group.keeps_on_side(
-  self,
-  is_inside: Bool,
-  from: Size,
-  grown: [Size],
-  costs: Costs,
-) -> Bool {
-  every to, target in grown {
-    @has(target) == is_inside
-      or (from < costs.supply_count and to < costs.demand_count and costs.between(from, to) is none)
+spec fn Group.is_crossed(self, direction: Direction, from: Int, to: Int) -> Bool {
+  match direction {
+    :outward => @has(from) and not @has(to)
+    :inward => @has(to) and not @has(from)
   }
+}
+
+spec fn has_bar(costs: Costs, from: Size, to: Size) -> Bool {
+  from < costs.supply_count and to < costs.demand_count and costs.between(from, to) is none
 }
 
 pub spec fn Group.loses(self, shares: [Share]) -> Bool {
@@ -154,7 +171,7 @@ pub spec fn Group.gains(self, shares: [Share]) -> Bool {
 
 // This route leaves the group that's shut in, or enters the one that's shut out.
 pub spec fn Trap.is_crossed(self, from: Int, to: Int) -> Bool {
-  (@shut_in.has(from) and not @shut_in.has(to)) or (@shut_out.has(to) and not @shut_out.has(from))
+  @shut_in.is_crossed(:outward, from, to) or @shut_out.is_crossed(:inward, from, to)
 }
 
 // How many more tickets the group loses than it gains, among the first `count` options.

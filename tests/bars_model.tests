@@ -47,26 +47,31 @@ fn Change.least_distance(self) -> i128? {
 }
 
 // Of the groups that nobody can leave, returns the smallest of those that lose the most.
-fn Change.worst_group(self) -> List<Int> {
-  all = [0, 1, 2, 3, 4, 5]
-  groups = List.filled_by(64, bits => all.filter(option => ((bits >> option) & 1) == 1))
-  closed = groups.filter(group => group.all(from => all.all(to => {
-    group.has(to) or @loss(from) <= 0 or @loss(to) >= 0 or @distance(from, to) is none
-  })))
-
-  closed.min_by(group => (-group.sum(option => @loss(option)), group.size)) else []
+fn Change.shut_in(self) -> List<Int> {
+  closed = @groups().filter(group => not @has_open_route(group, outside(group)))
+  closed.min_by(group => (-@net_loss(group), group.size)) else []
 }
 
-// Of the groups that nobody can enter, returns the smallest of those that gain the most. It lists
-// the options with an old weight first.
-fn Change.most_shut_out(self) -> List<Int> {
-  all = [0, 1, 2, 3, 4, 5].sorted_by(option => @before[option] == 0)
-  groups = List.filled_by(64, bits => all.filter(option => ((bits >> option) & 1) == 1))
-  closed = groups.filter(group => group.all(to => all.all(from => {
-    group.has(from) or @loss(from) <= 0 or @loss(to) >= 0 or @distance(from, to) is none
-  })))
+// Of the groups that nobody can enter, returns the smallest of those that gain the most.
+fn Change.shut_out(self) -> List<Int> {
+  closed = @groups().filter(group => not @has_open_route(outside(group), group))
+  closed.min_by(group => (@net_loss(group), group.size)) else []
+}
 
-  closed.min_by(group => (group.sum(option => @loss(option)), group.size)) else []
+// Returns every group. Each lists the options with an old weight first, as a refusal does.
+fn Change.groups(self) -> List<List<Int>> {
+  all = [0, 1, 2, 3, 4, 5].sorted_by(option => @before[option] == 0)
+  List.filled_by(64, bits => all.filter(option => ((bits >> option) & 1) == 1))
+}
+
+fn outside(group: [Int]) -> List<Int> { [0, 1, 2, 3, 4, 5].filter(option => not group.has(option)) }
+
+fn Change.net_loss(self, group: [Int]) -> Int { group.sum(option => @loss(option)) }
+
+fn Change.has_open_route(self, starts: [Int], ends: [Int]) -> Bool {
+  starts.any(from => ends.any(to => {
+    @loss(from) > 0 and @loss(to) < 0 and @distance(from, to) is not none
+  }))
 }
 
 test "the plan is the shortest without a barred route, and is refused only if there's none" {
@@ -76,8 +81,8 @@ test "the plan is the shortest without a barred route, and is refused only if th
     change = Change.random(edit rng, 1 + round % 3, lengths)
     plan = change.plan() catch NoWayOut(refusal) {
       expect change.least_distance() is none
-      expect refusal.options.sorted() == change.worst_group()
-      expect refusal.shut_out == change.most_shut_out()
+      expect refusal.options == change.shut_in()
+      expect refusal.shut_out == change.shut_out()
       refused += 1
       continue
     }
