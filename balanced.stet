@@ -177,21 +177,6 @@ fn Plan.hand_out(self, sources: [Size], take decks: Decks) -> List<Size> {
   targets
 }
 
-// The option's lottery has more than one outcome.
-fn Plan.is_in_doubt(self, from: Int) -> Bool {
-  0 <= from < @lotteries.size and @lotteries[from].blocks.size > 1
-}
-
-// The old weights put nobody on a new option, but anyone who's there already can stay.
-fn Plan.sure_destination(self, from: Size) -> Size? {
-  require from < @shares.size
-
-  claim (result is none) == @is_in_doubt(from)
-  claim if result is some(to) { to == @sure(from) and @leads(from, to) }
-
-  if @lotteries[from].ticket_count == 0 { from } else { @lotteries[from].sure_outcome() }
-}
-
 // Returns a deck for each of these options, in no random order yet.
 fn Plan.decks<Option: Key + Copy + Owned, E>(
   self,

@@ -1,7 +1,7 @@
 // A plan says, for each option, how likely a member on it is to stay, and where they go otherwise.
 
 // The parts share this file's imports, and have none of their own.
-part balanced, decks, expected, members, moves, odds, priced, routes, tallies
+part balanced, decks, expected, independent, members, moves, odds, priced, routes, tallies
 
 import ./coupling {
   arrivals, is_coupling, is_maximal, only_follows, only_the_surplus_moves, staying,

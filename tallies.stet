@@ -126,12 +126,6 @@ proof fn tally_is_rounded<Option: Key + Copy + Owned>(
   }
 }
 
-// Where a member goes if that isn't in doubt.
-spec fn Plan.sure(self, from: Int) -> Int {
-  lottery = @lotteries.get(from) else return from
-  if lottery.blocks.size == 0 { from } else { lottery.blocks[0].outcome }
-}
-
 spec fn Plan.sure_count(self, tally: Tally, sources: [Size]) -> Int {
   sources.count(from => not @is_in_doubt(from) and @sure(from) == tally.target(from))
 }
@@ -165,17 +159,6 @@ proof fn doubt_is_a_loss<Option: Key + Copy + Owned>(plan: Plan<Option>, from: I
   require plan.is_in_doubt(from)
 
   claim plan.shares.values()[from].after < plan.shares.values()[from].before
-}
-
-// A member on one option may end on the other.
-spec fn Plan.leads(self, from: Int, to: Int) -> Bool {
-  0 <= from < @lotteries.size
-    and 0 <= to < @lotteries.size
-    and if @lotteries[from].ticket_count == 0 {
-      to == from
-    } else {
-      @lotteries[from].tickets_for(to) > 0
-    }
 }
 
 spec fn Plan.can_deal(self, decks: Decks) -> Bool {
