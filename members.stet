@@ -15,9 +15,7 @@ fn Plan.number_of(self, option: Option) -> Size? {
   claim (result is not none) == @knows(option)
   claim if result is some(number) { number < @shares.size and @shares.key_at(number) == option }
 
-  number = try @shares.position(option)
-  share = @shares.value_at(number)
-  if share.before > 0 or share.after > 0 { number } else { none }
+  @shares.position(option)
 }
 
 // An option's number, or -1 if the plan hasn't got it.

@@ -13,7 +13,9 @@ import ./means { Term, rounds, rounds_over }
 import ./nearby
 import ./redraw { NoWayOut }
 import ./refusal { refusal_for }
-import ./scaling { are_shares_of, common_shares, lost_share, old_tickets, option_order, share_of }
+import ./scaling {
+  all_have_weight, are_shares_of, common_shares, lost_share, old_tickets, option_order, share_of,
+}
 import ./shortest { nothing_is_shorter, rise, travel }
 import ./tickets { Count, StuckBits }
 import ./transport {
@@ -32,6 +34,7 @@ pub type Plan<Option: Key + Copy + Owned> {
   prices: ProofOnly<List<i128>>,
 } where ticket_count >= 1
   claim @ticket_count == old_tickets(@shares) and has_equal_totals(@shares.values())
+  claim all_have_weight(@shares)
   claim is_coupling(@lotteries, @shares.values()) and is_maximal(@lotteries, @shares.values())
   claim every lottery in @lotteries { lottery.has_one_block_each() }
   claim @moving_count == @ticket_count - staying(@lotteries)
@@ -122,7 +125,7 @@ fn Plan.from_transfers(
   take prices: ProofOnly<List<i128>>,
 ) -> Plan<Option> {
   proved require numbered == shares.values() and has_equal_totals(numbered)
-  proved require old_tickets(shares) == before.total * after.total
+  proved require old_tickets(shares) == before.total * after.total and all_have_weight(shares)
   proved require settles(transfers, numbered) and are_ordered(transfers)
 
   claim identical(result.shares, old shares) and result.prices == old prices

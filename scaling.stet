@@ -8,7 +8,7 @@ pub fn common_shares<Option: Key + Copy + Owned>(
   before: Weights<Option>,
   after: Weights<Option>,
 ) -> Map<Option, Share> {
-  claim has_equal_totals(result.values())
+  claim has_equal_totals(result.values()) and all_have_weight(result)
   claim old_tickets(result) == before.total * after.total
   claim are_shares_of(result, before, after) and result.keys() == option_order(before, after)
 
@@ -56,6 +56,11 @@ pub fn common_shares<Option: Key + Copy + Owned>(
   }
 
   shares
+}
+
+// Every option has a weight on at least one side.
+pub spec fn all_have_weight<Option: Key + Copy + Owned>(shares: Map<Option, Share>) -> Bool {
+  every _, share in shares { share.before > 0 or share.after > 0 }
 }
 
 pub spec fn old_tickets<Option: Key + Copy + Owned>(shares: Map<Option, Share>) -> Int {
