@@ -27,13 +27,17 @@ pub proof fn odds_follow_the_weights(
   claim plan.tickets_staying(option) == min(old_share, new_share)
 }
 
-// Plans and redraws as a user would, by distance or not, and with bars or without.
+pub type Method = independent | balanced
+
+// Plans and redraws as a user would: by distance or not, with bars or without, and by either
+// method. Every claim here holds for both redraws.
 pub fn plan_and_redraw(
   before: Weights<Int>,
   after: Weights<Int>,
   distances: Map<(Int, Int), Int>?,
   bars: Set<(Int, Int)>,
   assignments: [Int],
+  method: Method,
   edit rng: random.Rng,
 ) -> Redrawn<Int> {
   // Whatever the bits are, nobody is moved along a barred route.
@@ -80,6 +84,35 @@ pub fn plan_and_redraw(
     any option in assignments { before.weight(option) == 0 and after.weight(option) == 0 }
   }
 
+  chosen = any_plan(before, after, distances, bars)
+  proof turnover_is_the_lost_share(chosen, before, after)
+  match method {
+    :independent => chosen.redraw(assignments, () => rng.next())
+    :balanced => chosen.redraw_balanced(assignments, () => rng.next())
+  }
+}
+
+fn any_plan(
+  before: Weights<Int>,
+  after: Weights<Int>,
+  distances: Map<(Int, Int), Int>?,
+  bars: Set<(Int, Int)>,
+) -> Plan<Int> {
+  claim if succeeds { result.is_between(before, after) and result.avoids(bars) }
+
+  if not bars.is_empty() {
+    return plan_with_bars(before, after, distances else Map(), bars)
+  }
+
+  if distances is some(table) { plan_nearby(before, after, table) } else { Plan.new(before, after) }
+}
+
+// These claims on how the bits are used are only made for the independent redraw.
+pub fn redraw_from_words(
+  plan: Plan<Int>,
+  assignments: [Int],
+  edit rng: random.Rng,
+) -> Redrawn<Int> {
   // Each value that's dealt to a ticket is made from the caller's latest word, or their latest two.
   claim before tickets.ticket_for(value, span, _) {
     words = fresh_word.calls
@@ -96,69 +129,7 @@ pub fn plan_and_redraw(
   // No word is used twice, and none is skipped.
   claim before tickets.ticket_for(_, _, _) { fresh_word.calls.size == tickets.next_word.calls.size }
 
-  chosen = any_plan(before, after, distances, bars)
-  proof turnover_is_the_lost_share(chosen, before, after)
-  chosen.redraw(assignments, () => fresh_word(edit rng))
-}
-
-// Plans and redraws with balance, as a user would.
-pub fn plan_and_balance(
-  before: Weights<Int>,
-  after: Weights<Int>,
-  distances: Map<(Int, Int), Int>?,
-  bars: Set<(Int, Int)>,
-  assignments: [Int],
-  edit rng: random.Rng,
-) -> Redrawn<Int> {
-  // Whatever the bits are, nobody is moved along a barred route.
-  claim if succeeds {
-    every member, option in assignments {
-      result.assignments[member] == option or not bars.has((option, result.assignments[member]))
-    }
-  }
-
-  // Nobody leaves an option whose share stayed level or grew.
-  claim if succeeds {
-    every member, option in assignments {
-      if after.weight(option) * before.total >= before.weight(option) * after.total {
-        result.assignments[member] == option
-      }
-    }
-  }
-
-  // Everybody leaves an option that was removed, and nobody is sent to one.
-  claim if succeeds {
-    every option in result.assignments { after.weight(option) > 0 }
-  }
-
-  claim if succeeds {
-    are_differences(result.moves, assignments, result.assignments)
-      and result.turnover.equals(lost_share(before, after), before.total * after.total)
-  }
-
-  // A member is only refused for being on an option that neither side has.
-  claim if fails plan.UnknownOption(_) {
-    any option in assignments { before.weight(option) == 0 and after.weight(option) == 0 }
-  }
-
-  chosen = any_plan(before, after, distances, bars)
-  proof turnover_is_the_lost_share(chosen, before, after)
-  chosen.redraw_balanced(assignments, () => rng.next())
-}
-
-fn any_plan(
-  before: Weights<Int>,
-  after: Weights<Int>,
-  distances: Map<(Int, Int), Int>?,
-  bars: Set<(Int, Int)>,
-) -> Plan<Int> {
-  claim if succeeds { result.is_between(before, after) and result.avoids(bars) }
-
-  if not bars.is_empty() {
-    return plan_with_bars(before, after, distances else Map(), bars)
-  }
-
-  if distances is some(table) { plan_nearby(before, after, table) } else { Plan.new(before, after) }
+  plan.redraw(assignments, () => fresh_word(edit rng))
 }
 
 fn fresh_word(edit rng: random.Rng) -> u64 { rng.next() }
