@@ -1,12 +1,14 @@
 # redraw
 
-Moves existing random assignments to a new set of weights, while changing as few as probability allows.
+This Stet package moves existing random assignments to a new set of weights, and changes as few of them as probability allows.
 
-Say that users are spread at random over servers, or over the arms of an experiment, and the weights change. Drawing again from scratch would uproot most of them. This package builds a *maximal coupling* instead: people leave only the options whose share fell, and only as often as the new weights need. Options can appear and disappear, and all the arithmetic is exact.
+Say that users are spread at random over servers, or over the arms of an experiment, and the weights change. Drawing again from scratch would uproot most of them. With this package, people leave only the options whose share fell, and only as often as the new weights need. If the assignments followed the old weights, they then follow the new ones. Options can appear and disappear, and all the arithmetic is exact.
+
+The things that are assigned are called *members*, and what they're assigned to are called *options*. An option's *share* is its weight divided by the total. You make a *plan* from the old and new weights, and then use it to *redraw* the members.
 
 ## Using it
 
-Add this folder to your project with `stet add DIR local/redraw`.
+In your own project, run `stet add DIR local/redraw`, where DIR is this folder. (`stet new NAME tool empty` makes a project, if you have none.) Each example on this page is a whole program, so you can save it as src/main.stet and start it with `stet run`.
 
 ```stet
 import random
@@ -26,9 +28,17 @@ fn main() {
 }
 ```
 
+The two red members are drawn at random, so the output varies. This is a run in which one of them moved:
+
+```text
+member 2: blue -> pink
+member 3: red -> pink
+now ["red", "green", "pink", "pink"], with an expected turnover of 1/2
+```
+
 **Use fresh bits for every redraw.** A seed that's used twice, such as one made from a member's id, ties the new draw to the old one, and the assignments then stop following the weights. All 64 bits have to be random too: a 32-bit source compiles, but with large weights it may move nobody. The package can't detect either mistake.
 
-An option can be any type that can be a Map's key, and a member is a position in the list. demo/main.stet is a longer example, which sends players to nearby servers.
+An option can be any type that can be a Map's key, and a member is a position in the list.
 
 | Call | What it does |
 |-|-|
@@ -43,7 +53,7 @@ An option can be any type that can be a Map's key, and a member is a position in
 | `plan.expected_moves(assignments)` | The number of moves to expect from these very assignments. |
 | `plan.routes()` | Each way to move, with the `share` of all members that takes it and the `chance` that a member on its `from` does. |
 
-Those numbers are each a `Fraction`, with a `numerator` and a `denominator` in lowest terms, and `to_float()`. `redraw` draws members independently, so it's each one's odds that are exact, and the head counts vary as they do in any random draw.
+Those numbers are each a `Fraction`, with a `numerator` and a `denominator` in lowest terms, and `to_float()`. `redraw` draws members independently, so it's each one's odds that are exact, and the head counts vary as they do in any random draw. It takes bits only for members whose next option is in doubt, so a long list gives the same result in batches as in one call.
 
 A redraw fails with `UnknownOption` if a member's option has no weight on either side. Any call that takes bits fails with `StuckBits` if 128 draws in a row are unusable, which random bits do with a chance below 2^-128. If your own `next_bits` or `distance` fails, so does the call.
 
@@ -70,9 +80,15 @@ fn main() {
     return
   }
 
-  // paris -> cork, and dublin -> boston. With 100 in place of none, Paris would go to Boston.
   for route in plan.routes() { Console.print("{route.from} -> {route.to}") }
 }
+```
+
+It prints the two routes below. With 100 in place of `none`, Paris would go to Boston.
+
+```text
+paris -> cork
+dublin -> boston
 ```
 
 A bar is for that direction only, and staying put is never barred. The plan is the nearest of those that use no barred route, so `routes` doesn't list one, and neither redraw takes one. No saving outweighs a bar, and every Int is still a distance. The turnover is the same as without bars, and with nothing barred, the plan is exactly `Plan.nearby`'s.
@@ -88,13 +104,29 @@ Of all such groups, each is the one whose share changes most, and of those the s
 
 ## Balanced head counts
 
-With `redraw`, 240 shards that go from 12 equal servers to 16 may leave 5 on one server and 27 on another. This always makes 60 moves, and leaves 15 on each:
+With `redraw`, 240 shards that go from 12 equal servers to 16 may leave 5 on one server and 27 on another. A balanced first draw and a balanced redraw keep the counts even:
 
 ```stet
-before = Weights<Int>.new(List.filled_by(12, server => (server, 1)))
-after = Weights<Int>.new(List.filled_by(16, server => (server, 1)))
-shards = before.draw_balanced(240, () => rng.next())
-result = Plan(before, after).redraw_balanced(shards, () => rng.next())
+import random
+import local/redraw { Plan, Weights }
+
+fn main() {
+  before = Weights<Int>.new(List.filled_by(12, server => (server, 1)))
+  after = Weights<Int>.new(List.filled_by(16, server => (server, 1)))
+
+  var rng = random.new(Random.bytes(8).load_le64(0))
+  shards = before.draw_balanced(240, () => rng.next())
+  result = Plan(before, after).redraw_balanced(shards, () => rng.next())
+
+  head_counts = List.filled_by(16, server => result.assignments.count(each => each == server))
+  Console.print("{result.moves.size} moves leave {head_counts}")
+}
+```
+
+Different shards move on each run, but it always prints this:
+
+```text
+60 moves leave [15, 15, 15, 15, 15, 15, 15, 15, 15, 15, 15, 15, 15, 15, 15, 15]
 ```
 
 In a first draw, each option's head count is its share of the members, rounded down or up. Each member's chance of an option is exactly its share, and given the counts, every order is equally likely.
@@ -107,6 +139,18 @@ A balanced redraw works on any plan, and gives each member exactly the odds that
 **Choose `redraw_balanced`** if the head counts matter, as they do for capacity, and you have all the members at hand. **Choose `redraw`** if members come one at a time or in batches, or if their draws have to be independent, as some statistical tests assume. It's also faster.
 
 A balanced redraw takes no bits if nobody's next option is in doubt, or if it refuses a member. A first draw takes none if there are no members, or only one option has weight.
+
+## Running the demo, the tests and the benchmark
+
+Run these commands in this folder.
+
+| Command | What it does |
+|-|-|
+| `stet run demo/main.stet` | It sends ten thousand players to nearby servers, and prints the plan and each server's head count. |
+| `stet test` | It runs the tests, which take seconds. |
+| `stet test --scripts` | It also runs the large inputs and the timing checks in test/, which take a minute or two. |
+| `stet prove --thorough` | It proves the claims, which takes a few minutes the first time. |
+| `stet build bench/main.stet -o tmp/bench && tmp/bench` | It runs the benchmark, which takes about three minutes. Don't time it with `stet run`, which doesn't optimize. |
 
 ## Speed
 
@@ -147,9 +191,9 @@ The time of `expected_moves` is still quadratic in the length of its fraction, w
 
 A balanced redraw has to add up an expected count in the same way if it's whole, or within about 2^-230 of whole. That's quick if the chances have few denominators, or those with the same one cancel, as with equal weights. Weights that were chosen to defeat that can make it quadratic in the routes: 60,000 such options take about a second.
 
-## What's proved
+## What's proved, and what's only tested
 
-A plan gives each option a lottery of numbered tickets, and a member goes where their ticket says. These hold for all weights, and proved.stet has the main claims. They're proved with Ints as options.
+A plan gives each option a lottery of numbered tickets, and a member goes where their ticket says. The following is **proved** for all weights, with Ints as options, and proved.stet has the main claims.
 
 - With equally likely tickets, assignments that followed the old weights follow the new ones exactly.
 - In `redraw`, each member whose next option is in doubt draws one ticket, from the whole of their own option's lottery, and goes where it says. The ticket is made from words of `next_bits`, and just as many words lead to each ticket as to any other.
@@ -167,7 +211,8 @@ A plan gives each option a lottery of numbered tickets, and a member goes where 
 
 The proofs take it that your bits are random and fresh, and they rely on the claims of std and `big`. The ones below on distances and bars are for a `distance` that looks its answers up in a fixed table. Any other `distance` gets the same checks.
 
-**Checked on every call,** which panics if the check fails:
+Some results are **checked on every call,** and the call panics if the check fails.
+
 - The solver behind nearby plans isn't proved, so its answer is checked. It's proved that if the check passes:
   - The plan keeps all the rules above.
   - No plan that moves as few members and avoids the bars has a shorter expected distance.
@@ -179,18 +224,14 @@ The proofs take it that your bits are random and fresh, and they rely on the cla
 - The random rounding behind `redraw_balanced` isn't proved, so its counts are checked against their bounds. It's proved that the bounds are exact, and that if the check passes, then in the assignments that you get, the members on each route, the members on each option and the moves in all are each their expected value, rounded down or up.
 - The greatest common divisor in `big` isn't proved, so each division by one is checked to leave no remainder. A fraction's value rests on that.
 
-**Only tested:**
-- That the solver ends, and passes its checks. Its answers are also compared with brute force, and with a search for cheaper reroutings.
-- That bars that leave no plan get a `NoWayOut` and not a panic, and that each of its groups is the smallest of those whose share changes most, in the order given above.
-- That the same input always gives the same plan, and that with nothing barred, both calls for a nearby plan do.
-- That balancing changes nobody's odds, and that every order is equally likely, in a first draw and a balanced redraw. On small inputs, the rounding and the shuffle are each followed through every way that their choices can fall, and the odds are compared exactly. Whole calls are tested by sampling.
-- That the rounding ends and passes its check, and that a balanced redraw takes no bits if nobody is in doubt.
-- That `Plan(before, after)` fills the options in order, and that a nearby plan asks for each distance just once.
-- That fractions are in lowest terms, and how they print and convert to floats.
-- That batches of `redraw` give the same result as one call, and that a member whose next option is certain uses no bits there.
-- That the order of the options doesn't stall a nearby plan, for points on a line and for four rules on sizes, and that six kinds of tied distances don't either.
-- That `expected_moves` is quick for several patterns of weights.
-- That a large plan doesn't slow a small call down, and that a balanced redraw's time grows in step with its routes, apart from the slow case above.
-- That the calls other than `Plan(before, after)` never panic. Their claims are about the calls that return.
+The rest is **only tested.**
+
+- The solver and the rounding end and pass their checks, and the calls other than `Plan(before, after)` don't panic. The claims on those are about the calls that return. Nearby plans are also compared with brute force, and with a search for cheaper reroutings.
+- Bars that leave no plan get a `NoWayOut`, and each of its groups is the smallest of those whose share changes most, in the order given above.
+- The same input always gives the same plan, and with nothing barred, both calls for a nearby plan do. `Plan(before, after)` fills the options in order, and a nearby plan asks for each distance just once.
+- Balancing changes nobody's odds, and every order is equally likely, in a first draw and a balanced redraw. On small inputs, the rounding and the shuffle are each followed through every way that their choices can fall, and the odds are compared exactly. Whole calls are tested by sampling.
+- Batches of `redraw` give the same result as one call, and a member whose next option is certain uses no bits there. A balanced redraw takes none if nobody is in doubt.
+- Fractions are in lowest terms, and they print and convert to floats correctly.
+- A large plan doesn't slow a small call down, and no call stalls on the orders of options, tied distances and patterns of weights that the scripts in test/ try. [Other inputs](#the-slowest-inputs-known) can be much slower.
 
 tests/model.tests also compares redraws and their fractions with a plain version, on weights of 1 to 60 bits.
