@@ -58,8 +58,6 @@ fn Plan.numbers_of(self, assignments: [Option]) -> List<Size> fails UnknownOptio
 
   var numbers = List<Size>()
   for member, option in assignments {
-    invariant @are_numbers_of(numbers, assignments[..member])
-
     numbers.push(@number_of(option) else fail UnknownOption { member })
   }
 

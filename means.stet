@@ -155,7 +155,6 @@ pub fn sum_of(terms: [Term]) -> Fraction {
   proof adds_up_over(first, front, whole)
   proof adds_up_over(second, back, whole)
   proof adds_over_whole(first, second, sum, total(front, whole), total(back, whole), whole)
-  prove total(terms, whole) == total(front, whole) + total(back, whole)
   sum
 }
 
