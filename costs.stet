@@ -131,5 +131,14 @@ fn tabulate<E>(rows: Size, columns: Size, cell: fn(Size, Size) -> Int? fails E) 
     }
   }
 
+  // The claim needs a long search without this step.
+  prove every row in 0..rows {
+    every column in 0..columns {
+      cell(row, column) returns found and found == table.at(row * columns + column)
+    }
+  } by {
+    index_splits(row, column, columns)
+  }
+
   table
 }
